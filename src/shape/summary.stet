@@ -1,0 +1,197 @@
+// Depth summaries, and the rule that lets a search skip a run of parentheses by its summary alone.
+//
+// Depths are relative: a run starts at depth 0, wherever it is in the forest. So a page's summary
+// stays true when the page is moved.
+part summary_proofs
+
+pub type Paren = open | close
+
+pub data Summary {
+  opens: Size = 0,
+  closes: Size = 0,
+  lowest: Int = 0,  // The least depth in the run, counting its start, so it's never above 0.
+  lows: Size = 0,   // How many of the run's parentheses leave the depth at `lowest`.
+}
+
+pub spec fn depth(run: [Paren]) -> Int { run.count_of(:open) - run.count_of(:close) }
+
+pub spec fn lowest_depth(run: [Paren]) -> Int {
+  claim every end in 0..=run.size { result <= depth(run[..end]) }
+  claim any end in 0..=run.size { result == depth(run[..end]) }
+
+  if run.is_empty() { 0 } else { min(lowest_depth(run[..run.size - 1]), depth(run)) }
+}
+
+// How many parentheses leave the depth at `level`.
+pub spec fn visits(run: [Paren], level: Int) -> Int {
+  claim result >= 0
+
+  if run.is_empty() { return 0 }
+  visits(run[..run.size - 1], level) + if depth(run) == level { 1 } else { 0 }
+}
+
+pub spec fn balances(run: [Paren]) -> Bool {
+  depth(run) == 0 and every end in 0..=run.size { depth(run[..end]) >= 0 }
+}
+
+pub spec fn Summary.describes(self, run: [Paren]) -> Bool {
+  @opens == run.count_of(:open)
+    and @closes == run.count_of(:close)
+    and @lowest == lowest_depth(run)
+    and @lows == visits(run, @lowest)
+}
+
+pub fn Paren.summary(self) -> Summary {
+  claim result.describes([self])
+
+  match self {
+    :open => Summary { opens: 1 }
+    :close => Summary { closes: 1, lowest: -1, lows: 1 }
+  }
+}
+
+pub fn Summary.size(self) -> Size { @opens + @closes }
+
+pub fn Summary.end_depth(self) -> Int { @opens - @closes }
+
+// The summary of this run followed by the next.
+pub inline fn Summary.then(self, next: Summary) -> Summary {
+  next_lowest = @end_depth() + next.lowest
+  lowest = min(@lowest, next_lowest)
+  own_lows = if @lowest == lowest { @lows } else { 0 }
+  next_lows = if next_lowest == lowest { next.lows } else { 0 }
+  Summary {
+    opens: @opens + next.opens,
+    closes: @closes + next.closes,
+    lowest,
+    lows: own_lows + next_lows,
+  }
+}
+
+pub fn Summary.is_balanced(self) -> Bool {
+  claim every run: List<Paren> {
+    if @describes(run) { result == balances(run) }
+  }
+
+  @opens == @closes and @lowest == 0
+}
+
+// A search grows a run from a starting place, and stops at the shortest that meets its goal.
+pub type Goal =
+  | length(Size)    // It has this many parentheses.
+  | closes(Size)    // It closes this many nodes.
+  | fall(Size)      // It ends this many levels below its start.
+  | rise(Size)      // It ends this many levels above its start. Only this run grows leftward.
+  | siblings(Size)  // It holds this many whole subtrees in a row, or else leaves their parent.
+
+pub fn Goal.is_leftward(self) -> Bool { self is :rise(_) }
+
+pub spec fn meets(run: [Paren], goal: Goal) -> Bool {
+  match goal {
+    :length(count) => run.size >= count
+    :closes(count) => run.count_of(:close) >= count
+    :fall(levels) => depth(run) <= -levels
+    :rise(levels) => depth(run) >= levels
+    :siblings(count) => depth(run) < 0 or visits(run, 0) >= count
+  }
+}
+
+// Whether a search that grew to cover `run` would have stopped on the way.
+pub spec fn holds_answer(run: [Paren], goal: Goal) -> Bool {
+  if goal is :rise(_) {
+    any start in 0..=run.size { meets(run[start..], goal) }
+  } else {
+    any end in 0..=run.size { meets(run[..end], goal) }
+  }
+}
+
+pub inline fn Summary.reaches(self, goal: Goal) -> Bool {
+  match goal {
+    :length(count) => @size() >= count
+    :closes(count) => @closes >= count
+    :fall(levels) => @lowest <= -levels
+    :rise(levels) => @end_depth() - levels >= @lowest
+    :siblings(count) => @lowest < 0 or @lows >= count
+  }
+}
+
+// Joining two summaries gives the summary of the joined runs.
+pub proof fn summaries_join(a: Summary, a_run: [Paren], b: Summary, b_run: [Paren]) {
+  require a.describes(a_run), b.describes(b_run)
+  claim a.then(b).describes(a_run + b_run)
+
+  lowest_of_joined(a_run, b_run)
+  visits_of_joined(a_run, b_run, lowest_depth(a_run + b_run))
+  no_visits_below_lowest(a_run, lowest_depth(a_run + b_run))
+  no_visits_below_lowest(b_run, lowest_depth(a_run + b_run) - depth(a_run))
+}
+
+// A summary says exactly whether its run holds the answer.
+pub proof fn summary_decides(summary: Summary, run: [Paren], goal: Goal) {
+  require summary.describes(run)
+  claim summary.reaches(goal) == holds_answer(run, goal)
+
+  prove run[..run.size] == run
+  prove every at in 0..=run.size {
+    depth(run[at..]) == depth(run) - depth(run[..at]) and visits(run[..at], 0) <= visits(run, 0)
+  } by {
+    prove run[..at] + run[at..] == run
+    visits_of_joined(run[..at], run[at..], 0)
+  }
+
+  size_is_opens_and_closes(run)
+  prove summary.reaches(goal) == holds_answer(run, goal) by { cases goal }
+}
+
+// A search under way: what it's looking for, and the summary of what it has passed.
+pub type Search { pub readonly goal: Goal, pub readonly passed: Summary = Summary {} }
+
+pub fn Search.new(goal: Goal) -> Search { Search { goal } }
+
+pub fn Search.is_done(self) -> Bool { @passed.reaches(@goal) }
+
+spec fn grown(passed: [Paren], next: [Paren], goal: Goal) -> [Paren] {
+  if goal is :rise(_) { next + passed } else { passed + next }
+}
+
+inline fn Search.including(self, next: Summary) -> Summary {
+  if @goal.is_leftward() { next.then(@passed) } else { @passed.then(next) }
+}
+
+// Passes over the next run and returns true, unless the answer is in it. This is the only way that
+// a search skips anything, whether it's a page or a byte.
+pub inline fn Search.skip(edit self, next: Summary) -> Bool {
+  claim every seen: List<Paren> {
+    every unseen: List<Paren> {
+      if (old @passed).describes(seen) and next.describes(unseen) {
+        result == not holds_answer(grown(seen, unseen, @goal), @goal)
+          and @passed.describes(if result { grown(seen, unseen, @goal) } else { seen })
+      }
+    }
+  }
+
+  both = @including(next)
+  prove every seen: List<Paren> {
+    every unseen: List<Paren> {
+      if @passed.describes(seen) and next.describes(unseen) {
+        both.describes(grown(seen, unseen, @goal))
+          and both.reaches(@goal) == holds_answer(grown(seen, unseen, @goal), @goal)
+      }
+    }
+  } by {
+    if @goal is :rise(_) {
+      summaries_join(next, unseen, @passed, seen)
+    } else {
+      summaries_join(@passed, seen, next, unseen)
+    }
+
+    summary_decides(both, grown(seen, unseen, @goal), @goal)
+  }
+
+  if both.reaches(@goal) { return false }
+  @passed = both
+  true
+}
+
+// Passes one parenthesis, which may be the answer.
+pub fn Search.step(edit self, paren: Paren) { @passed = @including(paren.summary()) }
