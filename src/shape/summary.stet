@@ -4,6 +4,9 @@
 // stays true when the page is moved.
 part summary_proofs
 
+import cursor
+import ../rope/contents { Tally, count_size, read_count, write_count }
+
 pub type Paren = open | close
 
 pub data Summary {
@@ -74,6 +77,27 @@ pub fn Summary.is_balanced(self) -> Bool {
   }
 
   @opens == @closes and @lowest == 0
+}
+
+pub Summary is Tally {
+  encoded_size = 4 * count_size
+
+  fn zero() -> Summary { Summary {} }
+  fn followed_by(self, next: Summary) -> Summary { @then(next) }
+  fn items(self) -> Size { @size() }
+
+  fn write(self, edit page: List<u8>) {
+    for count in [Int(@opens), @closes, -@lowest, @lows] { write_count(count, edit page) }
+  }
+
+  fn read(edit page: cursor.Cursor) -> Summary {
+    Summary {
+      opens: read_count(edit page),
+      closes: read_count(edit page),
+      lowest: -read_count(edit page),
+      lows: read_count(edit page),
+    }
+  }
 }
 
 // A search grows a run from a starting place, and stops at the shortest that meets its goal.

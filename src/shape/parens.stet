@@ -1,0 +1,126 @@
+// Runs of parentheses, packed eight to a byte. The first is the lowest bit, and a 1 opens a node.
+import cursor
+import ../rope/contents { Run, Tally, count_size, read_count, write_count }
+import ./summary { Paren, Search, Summary }
+
+// The last byte is padded with zeros.
+pub type Parens { bytes: List<u8> = [], pub readonly size: Size = 0 }
+
+pub fn Parens.new() -> Parens { Parens {} }
+
+fn paren_in(byte: u8, bit: Int) -> Paren {
+  if (byte >> bit) & 1 == 1 { :open } else { :close }
+}
+
+pub fn Parens.at(self, position: Size) -> Paren {
+  require position < @size
+
+  paren_in(@bytes[position / 8], position % 8)
+}
+
+pub fn Parens.push(edit self, paren: Paren) {
+  if @size % 8 == 0 { @bytes.push(0) }
+  if paren is :open { @bytes[@size / 8] |= u8(1 << (@size % 8)) }
+  @size += 1
+}
+
+// The most bits that fit in a word at any offset within a byte.
+const bits_per_copy = 56
+
+fn Parens.append_range(edit self, source: Parens, from: Size, to: Size) {
+  require from <= to <= source.size
+
+  // The spare word lets the last bits be stored like the others.
+  needed = (@size + to - from).ceil_div(8)
+  @bytes.grow_to(needed + 8, 0)
+  for start in from..to by bits_per_copy {
+    count = min(bits_per_copy, to - start)
+    word = source.bytes[start / 8..].load_le64_padded() >> (start % 8)
+    bits = word & ((u64(1) << count) - 1)
+    @bytes.store_le64(@size / 8, u64(@bytes[@size / 8]) | (bits << (@size % 8)))
+    @size += count
+  }
+
+  @bytes.truncate(needed)
+}
+
+const byte_summaries: List<Summary> = List.filled_by(256, byte => summarize_byte(u8(byte)))
+
+fn summarize_byte(byte: u8) -> Summary {
+  var total = Summary {}
+  for bit in 0..8 { total = total.then(paren_in(byte, bit).summary()) }
+  total
+}
+
+// Carries the search on from `start`, until it's done or this run ends.
+pub fn Parens.scan(self, start: Size, edit search: Search) {
+  require start <= @size
+
+  if search.goal.is_leftward() {
+    @scan_left(start, edit search)
+  } else {
+    @scan_right(start, edit search)
+  }
+}
+
+fn Parens.scan_right(self, start: Size, edit search: Search) {
+  var at = start
+  while at < @size and not search.is_done() {
+    while at % 8 == 0 and at + 8 < @size and search.skip(byte_summaries[@bytes[at / 8]]) { at += 8 }
+    search.step(@at(at))
+    at += 1
+  }
+}
+
+fn Parens.scan_left(self, start: Size, edit search: Search) {
+  var at = start
+  while at > 0 and not search.is_done() {
+    while at % 8 == 0 and at > 8 and search.skip(byte_summaries[@bytes[at / 8 - 1]]) { at -= 8 }
+    at -= 1
+    search.step(@at(at))
+  }
+}
+
+pub Parens is Run {
+  Total = Summary
+
+  fn empty() -> Parens { Parens {} }
+
+  fn total(self) -> Summary {
+    var total = Summary {}
+    whole_bytes = @size / 8
+    for byte in @bytes[..whole_bytes] { total = total.then(byte_summaries[byte]) }
+    for at in 8 * whole_bytes..@size { total = total.then(@at(at).summary()) }
+    total
+  }
+
+  fn append(edit self, next: Parens) { @append_range(next, 0, next.size) }
+
+  fn split_off(edit self, items: Size) -> Parens {
+    rest = @slice(items, @size)
+    self = @slice(0, items)
+    rest
+  }
+
+  fn units(self) -> Size { @size }
+
+  fn units_per_page(page_size: Size) -> Size { 8 * (page_size - count_size) }
+
+  fn slice(self, from_unit: Size, to_unit: Size) -> Parens {
+    var part = Parens {}
+    part.append_range(self, from_unit, to_unit)
+    part
+  }
+
+  fn encode(self) -> List<u8> {
+    var page = List<u8>()
+    write_count(@size, edit page)
+    page.extend(@bytes)
+    page
+  }
+
+  fn decode(edit page: cursor.Cursor) -> Parens {
+    size = read_count(edit page)
+    Parens { bytes: page.bytes(size.ceil_div(8)), size }
+  }
+}
