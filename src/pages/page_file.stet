@@ -1,0 +1,156 @@
+// A file of pages that changes only through a redo journal. Its folder holds:
+//
+//   pages          the pages, as of the last checkpoint
+//   journal.draft  the new pages of a change that's under way, or that was killed
+//   journal        the same file once it's committed, until it has been copied into `pages`
+//
+// Renaming the draft is the commit. A journal is its pages, then an Index, and then that index's
+// size and checksum.
+import bytes { Bytes }
+import crc
+import io
+
+pub type PageNumber = u32
+
+pub data Damaged { problem: Text }
+
+Damaged is Shown {
+  fn text(self) -> Text { "the store is damaged: {@problem}" }
+}
+
+data Index {
+  old_file_size: Size,
+  page_size: u16,
+  numbers: List<PageNumber>,  // In the order that the journal has them.
+}
+
+Index is Bytes { is_saved = true }
+
+const trailer_size = 12
+
+type Journal {
+  file: io.File,
+  old_file_size: Size,
+  page_size: u16,
+  offsets: Map<PageNumber, Size> = Map(),
+}
+
+// It holds the store's lock until it's dropped. Readers share that, and a writer has it alone.
+pub type PageFile { folder: Path, pages: io.File, journal: Journal? }
+
+pub fn create(folder: Path, first_page: [u8]) {
+  io.make_folders(folder)
+
+  // What's left of an earlier store would be replayed over this one.
+  if io.exists("{folder}/journal") { fail io.error("{folder}/journal", :exists) }
+  io.save_new("{folder}/pages", first_page)
+}
+
+// A reader looks through a committed journal, and so never has to write.
+pub fn open_to_read(folder: Path) -> PageFile {
+  pages = io.open("{folder}/pages")
+  pages.lock(shared: true)
+  PageFile { folder, pages, journal: committed_journal(folder) }
+}
+
+pub fn open_to_change(folder: Path) -> PageFile {
+  pages = io.open_to_write("{folder}/pages", create: false)
+  pages.lock()
+  var file = PageFile { folder, pages, journal: committed_journal(folder) }
+  if file.journal is not none {
+    io.sync(folder)  // Its writer may have been killed before the rename was durable.
+    file.checkpoint()
+  }
+
+  file
+}
+
+fn committed_journal(folder: Path) -> Journal? {
+  file = io.open("{folder}/journal") catch io.Error { reason: :missing, .. } { return none }
+  index = read_index(file) else fail Damaged { problem: "its journal can't be read" }
+  var journal = Journal { file, old_file_size: index.old_file_size, page_size: index.page_size }
+  for slot, number in index.numbers { journal.offsets[number] = slot * index.page_size }
+  journal
+}
+
+fn read_index(file: io.File) -> Index? {
+  end = try Size.of(file.size() - trailer_size)
+  trailer = try file.read_exact(end, trailer_size)
+  size = try Size.of(trailer.load_le64(0))
+  encoded = try file.read_exact(try Size.of(end - size), size)
+  if crc.crc32c(0, encoded) != trailer.load_le32(8) { return none }
+  bytes.try_decode<Index>(encoded)
+}
+
+// Returns a page's newest contents. Page 0 may be read with any size up to the real one.
+pub fn PageFile.read(self, number: PageNumber, page_size: u16) -> List<u8> {
+  page = if @journal is some(journal) and journal.offsets.get(number) is some(offset) {
+    journal.file.read_exact(offset, page_size)
+  } else {
+    @pages.read_exact(Int(number) * page_size, page_size)
+  }
+
+  page else fail Damaged { problem: "page {number} is missing" }
+}
+
+pub fn PageFile.begin(edit self, page_size: u16) {
+  require @journal is none
+
+  @discard_draft()
+  file = io.create_new("{@folder}/journal.draft", replacing: "{@folder}/pages")
+  @journal = Journal { file, old_file_size: @pages.size(), page_size }
+}
+
+pub fn PageFile.write(edit self, number: PageNumber, page: [u8]) {
+  edit journal = @journal else panic("a change has begun")
+  next_offset = journal.offsets.size * journal.page_size
+  offset = journal.offsets.get_or_insert(number, next_offset)
+  journal.file.write_at(offset, page)
+}
+
+pub fn PageFile.discard_draft(self) { io.remove("{@folder}/journal.draft", durable: false) }
+
+// Once this returns, the change survives a kill or a power cut.
+pub fn PageFile.commit(self) {
+  // A journal gets its name only when it's on the disk, and that name is then synced too.
+  claim before io.rename(_, _, _) { io.File.sync returned _ }
+  claim before io.File.write_at(_, _, _) { io.File.sync never called }
+  claim before io.sync(_) { io.rename returned _ }
+  claim if succeeds { io.sync returned _ }
+
+  journal = @journal else panic("a change has begun")
+  index = Index {
+    old_file_size: journal.old_file_size,
+    page_size: journal.page_size,
+    numbers: journal.offsets.keys(),
+  }
+
+  encoded = bytes.encode(index)
+  ending = concat([encoded, u64(encoded.size).le_bytes(), crc.crc32c(0, encoded).le_bytes()])
+  journal.file.write_at(journal.offsets.size * journal.page_size, ending)
+  journal.file.sync()
+  io.rename("{@folder}/journal.draft", "{@folder}/journal", durable: false)
+  io.sync(@folder)
+}
+
+// Copies the committed journal into `pages`. If this is cut short, it can simply be done again.
+pub fn PageFile.checkpoint(edit self) {
+  // The journal is removed only once its pages have been synced.
+  claim before io.remove(_, _) { io.File.sync returned _ }
+  claim before io.File.write_at(_, _, _) { io.File.sync never called }
+
+  journal = @journal else panic("a change has been committed")
+
+  // Blocks that an earlier try added, and then failed to sync, can't be trusted until they're cut
+  // off.
+  if @pages.size() > journal.old_file_size { @pages.resize(journal.old_file_size) }
+  for number, _ in journal.offsets {
+    @pages.write_at(Int(number) * journal.page_size, @read(number, journal.page_size))
+  }
+
+  @pages.sync()
+
+  // If a power cut brings the journal back, it's still the latest, since each commit replaces it.
+  io.remove("{@folder}/journal", durable: false)
+  @journal = none
+}

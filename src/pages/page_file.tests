@@ -1,0 +1,90 @@
+import system { FakeDisk }
+
+with Fs, Disk, FileInfo, FileControl = FakeDisk.new()
+
+const size: u16 = 4096
+
+fn page_of(letter: u8) -> List<u8> { List.filled(size, letter) }
+
+// Overwrites page 0, and adds two more.
+fn draft_change() -> PageFile {
+  var file = open_to_change("store")
+  file.begin(size)
+  file.write(1, page_of('x'))
+  for number in 0..3 { file.write(u32(number), page_of('b')) }
+  file
+}
+
+fn is_changed() -> Bool {
+  file = open_to_read("store")
+  if file.read(0, size) == page_of('a') { return false }
+  for number in 0..3 { expect file.read(u32(number), size) == page_of('b') }
+  true
+}
+
+test "only its writer sees a draft" {
+  create("store", page_of('a'))
+  expect draft_change().read(1, size) == page_of('b')
+  expect not is_changed()
+  expect open_to_read("store").read(1, size) fails Damaged { problem: "page 1 is missing" }
+}
+
+test "readers see a commit at once, and the next writer copies it in" {
+  create("store", page_of('a'))
+  draft_change().commit()
+  expect is_changed() and io.read("store/pages") == page_of('a')
+
+  _ = open_to_change("store")
+  expect is_changed() and io.list_names("store") == ["pages"]
+}
+
+test "a power cut at any step leaves all of a change or none" {
+  create("store", page_of('a'))
+  Disk.garbles_torn_writes = true
+  Disk.power_loss_after = each(0..20)
+  var is_committed = false
+  {
+    var file = draft_change()
+    file.commit()
+    is_committed = true
+    file.checkpoint()
+  } catch io.Error(_) {}
+
+  Disk.restart(each(0..10))
+  survived = is_changed()
+  expect survived or not is_committed
+
+  _ = open_to_change("store")
+  expect is_changed() == survived
+}
+
+test "a checkpoint whose sync failed is done again from the journal" {
+  create("store", page_of('a'))
+  draft_change().commit()
+  Disk.syncs_before_failure = 1
+  expect open_to_change("store") fails io.Error { .. }
+
+  Disk.syncs_before_failure = none
+  _ = open_to_change("store")
+  Disk.restart(0)
+  io.remove("store/journal")
+  expect is_changed()
+}
+
+test "a journal that's cut short is reported, and never ignored" {
+  create("store", page_of('a'))
+  draft_change().commit()
+  journal = io.read("store/journal")
+  io.save("store/journal", journal[..each(0, 5, 4096, journal.size - 1)])
+  expect open_to_read("store") fails Damaged { .. }
+  expect open_to_change("store") fails Damaged { .. }
+}
+
+test "a new store never replaces an old one, or inherits its journal" {
+  create("store", page_of('a'))
+  expect create("store", page_of('c')) fails io.Error { reason: :exists, .. }
+
+  draft_change().commit()
+  io.remove("store/pages")
+  expect create("store", page_of('c')) fails io.Error { reason: :exists, .. }
+}
