@@ -23,7 +23,9 @@ pub type Names { bytes: List<u8> = [] }
 
 pub fn Names.new() -> Names { Names {} }
 
-pub fn Names.push(edit self, name: Name) {
+pub fn Names.push(edit self, name: Str) {
+  require is_name(name)
+
   @bytes.extend(name)
   @push_mark(0)
 }
