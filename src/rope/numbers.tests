@@ -48,7 +48,7 @@ pub fn build(edit pages: Pager, values: [u32]) -> Link<Numbers>? {
 }
 
 pub fn read_from(edit pages: Pager, root: Link<Numbers>?, start: Size) -> List<u32> {
-  var reader = rope.reader(root else return [], start), values = List<u32>()
+  var reader = rope.reader(root, start), values = List<u32>()
   while reader.next_run(edit pages) is some(run) { values.extend(run.values) }
   values
 }

@@ -64,8 +64,8 @@ pub type Reader<R: Run> {
   to_skip: Size,
 }
 
-pub fn reader<R: Run>(root: Link<R>, start: Size) -> Reader<R> {
-  Reader { ahead: [root], to_skip: start }
+pub fn reader<R: Run>(root: Link<R>?, start: Size) -> Reader<R> {
+  Reader { ahead: if root is some(link) { [link] } else { [] }, to_skip: start }
 }
 
 pub fn Reader.next_run<R: Run>(edit self, edit pages: Pager) -> R? {

@@ -1,0 +1,77 @@
+// The storage engine. A forest is two ropes in one file of pages: its shape, as parentheses, and
+// its names. The nth name belongs to the nth closing parenthesis.
+part search, text
+
+import cursor
+import io
+import ../names { Names, Unpacker }
+import ../newick
+import ../pages/page_file { Damaged }
+import ../pages/pager { PageSize, Pager }
+import ../rope/pieces
+import ../rope/rope { Link }
+import ../shape/parens { Parens }
+import ../shape/summary { Goal, Search, Summary }
+
+pub type Forest { pages: Pager, shape: Link<Parens>? = none, names: Link<Names>? = none }
+
+// A node is the run from its opening parenthesis to just after its closing one. Any edit to the
+// forest makes it stale.
+pub type Node { pub readonly start: Size, pub readonly end: Size }
+
+// How many nodes its subtree has.
+pub fn Node.size(self) -> Size { (@end - @start) / 2 }
+
+pub fn create(folder: Path, page_size: PageSize = 4096) { pager.create(folder, page_size) }
+
+pub fn open(folder: Path) -> Forest { load(pager.open_to_read(folder)) }
+
+// Runs `work` as one commit. If it fails, the store stays as it was.
+pub fn change<T: Owned, E>(folder: Path, work: fn(edit Forest) -> T fails E) -> T {
+  var forest = load(pager.begin_change(folder))
+  outcome = work(edit forest) catch failure {
+    forest.pages.abandon()
+    fail failure
+  }
+
+  forest.commit()
+  outcome
+}
+
+fn load(take pages: Pager) -> Forest {
+  roots = copy pages.roots()
+  if roots.is_empty() { return Forest { pages } }
+
+  var input = cursor.new(roots)
+  {
+    shape = rope.read_link<Parens>(edit input)
+    Forest { pages, shape, names: rope.read_link<Names>(edit input) }
+  } catch _ {
+    fail Damaged { problem: "its roots can't be read" }
+  }
+}
+
+fn Forest.commit(edit self) {
+  // The roots' tallies make this a test of the whole forest that needs no reads.
+  if not @is_sound() {
+    panic("edits keep the parentheses balanced, with a name for each pair")
+  }
+
+  var roots = List<u8>()
+  if @shape is some(link) { link.write(edit roots) }
+  if @names is some(link) { link.write(edit roots) }
+  @pages.commit(roots)
+}
+
+fn Forest.is_sound(self) -> Bool {
+  @summary().is_balanced() and (@names?.items() else 0) == @node_count()
+}
+
+fn Forest.summary(self) -> Summary { @shape?.total else Summary {} }
+
+pub fn Forest.node_count(self) -> Size { @summary().closes }
+
+// A tree ends wherever the depth comes back to 0.
+pub fn Forest.tree_count(self) -> Size { @summary().lows }
+
+pub fn Forest.pages_read(self) -> Int { @pages.reads }

@@ -1,0 +1,62 @@
+import random
+import system { FakeDisk }
+import ./model { Model, random_model }
+
+with Fs, Disk, FileInfo, FileControl = FakeDisk.new()
+
+// With the smallest pages, a shape of this many nodes has three levels.
+const tall = 6000
+
+fn new_store(text: Str) {
+  create("store", pager.min_page_size)
+  add_trees(text)
+}
+
+fn add_trees(text: Str) {
+  var chunks = text.bytes.chunks(1000)
+  change("store", (edit forest) => forest.import_text(false, () => chunks.next()?.list()))
+}
+
+fn stored_text() -> Text {
+  var forest = open("store"), text = List<u8>()
+  forest.print_all(piece => text.extend(piece))
+  text.utf8_lossy()
+}
+
+fn Forest.text_of(edit self, node: Node) -> Text {
+  var text = List<u8>()
+  @print(node, piece => text.extend(piece))
+  text.utf8_lossy()
+}
+
+test "each tree prints back as it was imported" (seed: u32) {
+  var rng = random.new(seed)
+  first = random_model(edit rng, rng.below(tall))
+  second = random_model(edit rng, rng.below(tall))
+  new_store(first.text())
+  add_trees(second.text())
+  expect stored_text() == first.text() + second.text()
+
+  var forest = open("store")
+  lines = stored_text().lines().map(line => "{line}\n")
+  for index, line in lines { expect forest.text_of(try forest.tree(index + 1)) == line }
+  expect forest.tree(0) is none and forest.tree(lines.size + 1) is none
+}
+
+test "an empty forest prints nothing" {
+  new_store(" ")
+  expect stored_text() == "" and open("store").tree_count() == 0
+}
+
+test "an import with a mistake adds none of its trees" {
+  new_store("(a,b);")
+  expect add_trees("(c,d);".repeat(3000) + "(e") fails newick.BadText { .. }
+  expect stored_text() == "(a,b);\n" and io.list_names("store") == ["pages"]
+}
+
+test "a tree may be far deeper than any stack" {
+  text = "(".repeat(100_000) + "Rapanui" + ")".repeat(100_000) + ";\n"
+  new_store(text)
+  var forest = open("store")
+  expect forest.text_of(try forest.tree(1)) == text
+}
