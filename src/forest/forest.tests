@@ -5,7 +5,7 @@ import ./model { Model, random_model }
 with Fs, Disk, FileInfo, FileControl = FakeDisk.new()
 
 // With the smallest pages, a shape of this many nodes has three levels.
-const tall = 6000
+const tall = 9000
 
 fn new_store(text: Str) {
   create("store", pager.min_page_size)
@@ -59,4 +59,47 @@ test "a tree may be far deeper than any stack" {
   new_store(text)
   var forest = open("store")
   expect forest.text_of(try forest.tree(1)) == text
+}
+
+fn Forest.node_for(edit self, plain: Model, id: Int) -> Node {
+  (tree, number) = plain.address(id)
+  root = @tree(tree) else panic("the engine has the model's trees")
+  @numbered(root, number) else panic("the engine has the model's nodes")
+}
+
+test "searches agree with following parent links" (seed: u32) {
+  var rng = random.new(seed)
+  plain = random_model(edit rng, tall)
+  new_store(plain.text())
+  var forest = open("store")
+  expect forest.shape?.height == 2
+  for _ in 0..20 {
+    (a, b) = (try plain.random_node(edit rng), try plain.random_node(edit rng))
+    node = forest.node_for(plain, a)
+    expect forest.text_of(node) == plain.text_of(a)
+
+    lineage = plain.lineage(a)
+    (tree, number) = plain.address(a)
+    expect forest.locate(node) == Location { tree, number, depth: lineage.size - 1 }
+
+    levels = rng.below(lineage.size + 1)
+    expect forest.ancestor(node, levels)
+      == lineage.get(levels).map(id => forest.node_for(plain, id))
+
+    others = Set.of(plain.lineage(b))
+    shared = lineage.first_where(id => others.has(id)).map(id => forest.node_for(plain, id))
+    other = forest.node_for(plain, b)
+    expect forest.common_ancestor(node, other) == shared
+    expect forest.common_ancestor(node, node) == node
+  }
+}
+
+test "a search across a hundred leaves reads only the pages at its two ends" {
+  new_store("(a,({",".repeat(100_000)}),b);")
+  var forest = open("store")
+  root = try forest.tree(1)
+  a = try forest.numbered(root, 1)
+  b = try forest.numbered(root, root.size() - 1)
+  expect forest.common_ancestor(a, b) == root
+  expect forest.shape?.height == 3 and forest.pages_read() == 7
 }

@@ -49,3 +49,38 @@ fn Model.write(self, id: Int, edit text: Text) {
   if not @nodes[id].children.is_empty() { text.add(")") }
   text.add(@nodes[id].name)
 }
+
+// The subtree's nodes, with children before their parents.
+pub fn Model.members(self, id: Int) -> List<Int> {
+  var members = List<Int>(), waiting: List<Int> = [id]
+  while waiting.pop() is some(next) {
+    members.push(next)
+    waiting.extend(@nodes[next].children)
+  }
+
+  members.reversed()
+}
+
+// The node, its parent and so on, up to its tree's root.
+pub fn Model.lineage(self, id: Int) -> List<Int> {
+  var line = List<Int>(), next = id
+  while next != 0 {
+    line.push(next)
+    next = @nodes[next].parent
+  }
+
+  line
+}
+
+// The node's tree, and its number in that tree.
+pub fn Model.address(self, id: Int) -> (Int, Int) {
+  root = @lineage(id).last() else panic("it's a real node")
+  tree = @roots().find(root) else panic("its root is in the forest")
+  number = @members(root).find(id) else panic("it's below its root")
+  (tree + 1, number + 1)
+}
+
+pub fn Model.random_node(self, edit rng: random.Rng) -> Int? {
+  everything = @members(0)
+  rng.choice(everything[..everything.size - 1])
+}

@@ -51,3 +51,39 @@ pub fn Forest.tree(edit self, number: Int) -> Node? {
   start = @reach(0, :siblings(number - 1)).size()
   @node_starting_at(start)
 }
+
+// A subtree's nodes are numbered from 1 as their names are printed, so its root comes last.
+pub fn Forest.numbered(edit self, root: Node, number: Int) -> Node? {
+  if not 1 <= number <= root.size() { return none }
+  end = root.start + @reach(root.start, :closes(number)).size()
+  Node { start: end - 1 - @reach(end - 1, :rise(1)).size(), end }
+}
+
+// A root has depth 0.
+pub data Location { tree: Int, number: Int, depth: Int }
+
+pub fn Forest.locate(edit self, node: Node) -> Location {
+  before = @summary_before(node.start)
+  earlier_trees = @reach(0, :siblings(before.lows))
+  Location {
+    tree: before.lows + 1,
+    number: before.closes - earlier_trees.closes + node.size(),
+    depth: before.end_depth(),
+  }
+}
+
+// Level 0 is the node itself, and level 1 its parent.
+pub fn Forest.ancestor(edit self, node: Node, levels: Size) -> Node? {
+  leftward = try @seek(node.start, :rise(levels))
+  rightward = @reach(node.end, :fall(levels))
+  Node { start: node.start - leftward.size(), end: node.end + rightward.size() }
+}
+
+// The lowest node that has both in its subtree, or none if they're in different trees.
+pub fn Forest.common_ancestor(edit self, a: Node, b: Node) -> Node? {
+  (first, second) = if a.start <= b.start { (a, b) } else { (b, a) }
+
+  // The way from inside one to inside the other climbs just as far as that ancestor.
+  between = @reach(first.start + 1, :length(second.start - first.start))
+  @ancestor(first, -between.lowest)
+}
