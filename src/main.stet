@@ -3,25 +3,58 @@ import cli
 import file_changes
 import io
 import system
-import ./forest/forest
+import ./address { Address }
+import ./forest/forest { Forest }
+import ./names { Name }
 import ./pages/page_file { Damaged }
+import ./reports
 
-// Stores family trees as packed parentheses, in the folder STORE.
-data Options { store: cli.File, command: Command }
+// Stores family trees as packed parentheses, in the folder STORE. A NODE is a tree's root, as in 3,
+// a name in that tree, as in 3/Samoan, or a node's number there, as in 3:17.
+data Options {
+  store: cli.File,
+  count_reads: Bool,  // say on standard error how many pages were read
+  command: Command,
+}
 
 Options is cli.Cli { store as "STORE", command as "COMMAND" }
 
 type Command =
-  | init  // make an empty store
-  // add the trees of a Newick file, or of - for standard input
-  | add(file: cli.FileOrDash, AddOptions)
-  | print  // print every tree as Newick
+  | init                                     // make an empty store
+  | add(file: cli.FileOrDash, AddOptions)    // add a Newick file's trees (- is standard input)
+  | print(node: Address?)                    // print a subtree as Newick, or else every tree
+  | find(name: Name)                         // list the nodes that have a name
+  | show(node: Address)                      // describe a node
+  | ancestor(node: Address, other: Address)  // describe two nodes' nearest common ancestor
 
 data AddOptions {
   drop_lengths: Bool,  // accept branch lengths, and leave them out
 }
 
 AddOptions is cli.Cli
+
+data Store { folder: Path, counts_reads: Bool }
+
+fn Store.read<E>(self, work: fn(edit Forest) fails E) {
+  var trees = forest.open(@folder)
+  work(edit trees)
+  @report_reads(trees)
+}
+
+// Prints what `work` returns, once its change has been committed.
+fn Store.change<E>(self, work: fn(edit Forest) -> Text fails E) {
+  confirmation = forest.change(@folder, (edit trees) => {
+    outcome = work(edit trees)
+    @report_reads(trees)
+    outcome
+  })
+
+  Console.print(confirmation)
+}
+
+fn Store.report_reads(self, trees: Forest) {
+  if @counts_reads { Log.line("pages read: {trees.pages_read()}") }
+}
 
 // A pipe is read to its end before the store is locked, since whatever feeds it may be reading the
 // same store.
@@ -36,33 +69,31 @@ fn open_whole(path: Path?, store: Path) -> io.Reader {
 
 const byte_order_mark = "\u{feff}"
 
-fn add_trees(store: Path, path: Path?, options: AddOptions) {
-  var input = open_whole(path, store)
+fn add_trees(store: Store, path: Path?, options: AddOptions) {
+  var input = open_whole(path, store.folder)
   _ = input.fill(byte_order_mark.size)
   if input.buffered().starts_with(byte_order_mark) { input.skip(byte_order_mark.size) }
 
-  (had, has) = forest.change(store, (edit trees) => {
-    before = trees.tree_count()
+  store.change((edit trees) => {
+    had = trees.tree_count()
     trees.import_text(options.drop_lengths, () => input.next())
-    (before, trees.tree_count())
-  })
-
-  Console.print(match has - had {
-    0 => "added no trees"
-    1 => "added tree {has}"
-    else => "added trees {had + 1} to {has}"
+    match trees.tree_count() - had {
+      0 => "added no trees"
+      1 => "added tree {had + 1}"
+      else => "added trees {had + 1} to {trees.tree_count()}"
+    }
   })
 }
 
 fn run(options: Options) {
-  store = options.store.path()
+  store = Store { folder: options.store.path(), counts_reads: options.count_reads }
   match options.command {
-    :init => forest.create(store)
+    :init => forest.create(store.folder)
     :add(file, add) => add_trees(store, file.path(), add)
-    :print => {
-      var trees = forest.open(store)
-      io.with_stdout(write => trees.print_all(write))
-    }
+    :print(node) => store.read((edit trees) => reports.print(edit trees, node))
+    :find(name) => store.read((edit trees) => reports.find(edit trees, name))
+    :show(node) => store.read((edit trees) => reports.show(edit trees, node))
+    :ancestor(a, b) => store.read((edit trees) => reports.ancestor(edit trees, a, b))
   }
 }
 

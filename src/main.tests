@@ -38,6 +38,42 @@ test "trees are added and printed back" with scenarios {
   })
 }
 
+test "a node is found by its name or its number" with scenarios {
+  with_store(() => {
+    expect output_of("print 2") == malaita
+    expect output_of("print 1/Eastern") == "(Māori,Hawaiʻi)Eastern;\n"
+    expect output_of(`find "Sa'a"`) == "2:2\n" and output_of("print 2:2") == "'Sa''a';\n"
+    expect output_of("show 1/Tongic")
+      == "node: 1:8\nname: Tongic\nparent: 1:9\ndepth: 1\nnodes: 3\n"
+    expect output_of("show 2") == "node: 2:6\nname: Malaita\ndepth: 0\nnodes: 6\n"
+
+    _ = output_of("add -", "(Lau,Laulasi,Lau,a/b);")
+    expect output_of("find Lau") == "2:3\n3:1\n3:3\n" and output_of("find Basque") == ""
+    expect output_of("print 3/a/b") == "a/b;\n"
+    expect_failure(
+      "print 3/Lau",
+      1,
+      "3/Lau could be any of 2 nodes, so give one's number, as in 3:1",
+    )
+    for node in ["0", "4", "1:0", "1:10", "2/Samoan"] {
+      expect_failure("print {node}", 1, "there's no node {node}")
+    }
+  })
+}
+
+test "only nodes of one tree have a common ancestor" with scenarios {
+  with_store(() => {
+    expect output_of("ancestor 1/Hawaiʻi 1/Samoan") == output_of("show 1/Nuclear")
+    expect output_of("ancestor 1/Māori 1/Nuclear") == output_of("show 1/Nuclear")
+    expect run_command("s ancestor 2/Lau 2/Kwaio --count-reads") == CommandResult {
+      stdout: "node: 2:5\nparent: 2:6\ndepth: 1\nnodes: 3\n",
+      stderr: "pages read: 2\n",
+    }
+
+    expect_failure("ancestor 1/Samoan 2/Lau", 1, "1/Samoan and 2/Lau are in different trees")
+  })
+}
+
 test "each kind of failure has its exit code" with scenarios {
   with_store(() => {
     expect_failure("add -", 1, "line 2, byte 2: a `)` has no `(`", input: "a;\nb);")

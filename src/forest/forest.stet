@@ -11,7 +11,7 @@ import ../pages/pager { PageSize, Pager }
 import ../rope/pieces
 import ../rope/rope { Link }
 import ../shape/parens { Parens }
-import ../shape/summary { Goal, Search, Summary }
+import ../shape/summary { Goal, Paren, Search, Summary }
 
 pub type Forest { pages: Pager, shape: Link<Parens>? = none, names: Link<Names>? = none }
 

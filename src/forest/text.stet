@@ -1,4 +1,4 @@
-// Streams trees in from Newick text, and out again.
+// The jobs that go through trees in order: importing them, printing them and finding names.
 part of forest
 
 const print_buffer_size = 1 << 16
@@ -20,19 +20,26 @@ pub fn Forest.import_text<E>(edit self, drops_lengths: Bool, next_text: fn() -> 
   @names = labels.finish(edit @pages)
 }
 
-type NameReader { runs: rope.Reader<Names>, unpacker: Unpacker = Unpacker(), name: List<u8> = [] }
+// Visits each parenthesis from `start` to `end`. A closing one comes with its node's name.
+fn Forest.walk<E>(edit self, start: Size, end: Size, visit: fn(Paren, [u8]) fails E) {
+  first_name = @summary_before(start).closes
+  var shape = rope.reader(@shape, start), labels = rope.reader(@names, first_name)
+  var unpacker = Unpacker(), name = List<u8>(), left = end - start
+  while left > 0 {
+    run = shape.next_run(edit @pages) else fail Damaged { problem: "parentheses are missing" }
+    count = min(run.size, left)
+    for at in 0..count {
+      paren = run.at(at)
+      name.clear()
+      while paren is :close and not unpacker.read_into(edit name) {
+        more = labels.next_run(edit @pages) else fail Damaged { problem: "names are missing" }
+        unpacker.refill(more)
+      }
 
-// Reads the names of the nodes that close from this position on.
-fn Forest.names_from(edit self, position: Size) -> NameReader {
-  first = @summary_before(position).closes
-  NameReader { runs: rope.reader(@names, first) }
-}
+      visit(paren, name)
+    }
 
-// Puts the next name in `name`.
-fn NameReader.advance(edit self, edit pages: Pager) {
-  @name.clear()
-  while not @unpacker.read_into(edit @name) {
-    @unpacker.refill(@runs.next_run(edit pages) else fail Damaged { problem: "names are missing" })
+    left -= count
   }
 }
 
@@ -45,28 +52,51 @@ pub fn Forest.print_all(edit self, write: fn([u8]) fails io.Error) {
 }
 
 fn Forest.print_run(edit self, start: Size, end: Size, write: fn([u8]) fails io.Error) {
-  var shape = rope.reader(@shape, start), labels = @names_from(start)
-  var printer = newick.Printer(), left = end - start
-  while left > 0 {
-    run = shape.next_run(edit @pages) else fail Damaged { problem: "parentheses are missing" }
-    count = min(run.size, left)
-    for at in 0..count {
-      match run.at(at) {
-        :open => printer.open_node()
-        :close => {
-          labels.advance(edit @pages)
-          printer.close_node(labels.name)
-        }
-      }
-
-      if printer.output.size >= print_buffer_size {
-        write(printer.output)
-        printer.output.clear()
-      }
+  var printer = newick.Printer()
+  @walk(start, end, (paren, name) => {
+    if paren is :open { printer.open_node() } else { printer.close_node(name) }
+    if printer.output.size >= print_buffer_size {
+      write(printer.output)
+      printer.output.clear()
     }
-
-    left -= count
-  }
+  })
 
   write(printer.output)
+}
+
+pub fn Forest.name_of(edit self, node: Node) -> Text {
+  var found = List<u8>()
+  @walk(node.end - 1, node.end, (_, name) => found.extend(name))
+  found.into_text() else fail Damaged { problem: "a name isn't UTF-8" }
+}
+
+// The numbers of the subtree's nodes that have this name. Names have no index, so it reads them
+// all.
+pub fn Forest.numbers_named(edit self, root: Node, wanted: Str) -> List<Int> {
+  var numbers = List<Int>()
+  @find_in_run(root.start, root.end, wanted, (_, number) => numbers.push(number))
+  numbers
+}
+
+// Calls `found` with the tree and the number of each node that has this name.
+pub fn Forest.find<E>(edit self, wanted: Str, found: fn(Int, Int) fails E) {
+  @find_in_run(0, @summary().size(), wanted, found)
+}
+
+fn Forest.find_in_run<E>(
+  edit self,
+  start: Size,
+  end: Size,
+  wanted: Str,
+  found: fn(Int, Int) fails E,
+) {
+  var tree = 1, number = 0, depth = 0
+  @walk(start, end, (paren, name) => match paren {
+    :open => depth += 1
+    :close => {
+      (depth, number) = (depth - 1, number + 1)
+      if name == wanted.bytes { found(tree, number) }
+      if depth == 0 { (tree, number) = (tree + 1, 0) }
+    }
+  })
 }
