@@ -26,6 +26,7 @@ type Command =
   | find(name: Name)                         // list the nodes that have a name
   | show(node: Address)                      // describe a node
   | ancestor(node: Address, other: Address)  // describe two nodes' nearest common ancestor
+  | check                                    // verify every page, and print the store's sizes
 
 data AddOptions {
   drop_lengths: Bool,  // accept branch lengths, and leave them out
@@ -94,6 +95,7 @@ fn run(options: Options) {
     :find(name) => store.read((edit trees) => reports.find(edit trees, name))
     :show(node) => store.read((edit trees) => reports.show(edit trees, node))
     :ancestor(a, b) => store.read((edit trees) => reports.ancestor(edit trees, a, b))
+    :check => store.read((edit trees) => reports.check(edit trees))
   }
 }
 

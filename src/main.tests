@@ -74,6 +74,14 @@ test "only nodes of one tree have a common ancestor" with scenarios {
   })
 }
 
+test "check prints the store's sizes" with scenarios {
+  with_store(() => {
+    _ = output_of("add -", "(,,);".repeat(4000))
+    expect output_of("check")
+      == "trees: 4002\nnodes: 16015\npages: 1 of shape, 1 of names, 0 free\nshape bits per node: 2.05\n"
+  })
+}
+
 test "each kind of failure has its exit code" with scenarios {
   with_store(() => {
     expect_failure("add -", 1, "line 2, byte 2: a `)` has no `(`", input: "a;\nb);")
@@ -85,7 +93,9 @@ test "each kind of failure has its exit code" with scenarios {
     var pages = read_file_bytes("s/pages") else panic("the store exists")
     pages[4096 + 6] ^= 2
     write_file("s/pages", pages)
-    expect_failure("print", 3, "the store is damaged: page 1 has the wrong checksum")
+    for command in ["print", "check", "add samples"] {
+      expect_failure(command, 3, "the store is damaged: page 1 has the wrong checksum")
+    }
   })
 }
 

@@ -42,3 +42,16 @@ fn describe(edit trees: Forest, node: Node) {
   Console.print("depth: {location.depth}")
   Console.print("nodes: {node.size()}")
 }
+
+pub fn check(edit trees: Forest) {
+  usage = trees.check()
+  Console.print("trees: {trees.tree_count()}")
+  Console.print("nodes: {trees.node_count()}")
+  Console.print(
+    "pages: {usage.shape_pages} of shape, {usage.name_pages} of names, {usage.free_pages} free"
+  )
+  if trees.node_count() > 0 {
+    bits = F64(8 * usage.page_size * usage.shape_pages) / F64(trees.node_count())
+    Console.print("shape bits per node: {bits.to_fixed(2)}")
+  }
+}

@@ -1,13 +1,14 @@
 // The storage engine. A forest is two ropes in one file of pages: its shape, as parentheses, and
 // its names. The nth name belongs to the nth closing parenthesis.
-part search, text
+part audit, search, text
 
 import cursor
 import io
 import ../names { Names, Unpacker }
 import ../newick
-import ../pages/page_file { Damaged }
+import ../pages/page_file { Damaged, PageNumber }
 import ../pages/pager { PageSize, Pager }
+import ../rope/contents { Run }
 import ../rope/pieces
 import ../rope/rope { Link }
 import ../shape/parens { Parens }

@@ -23,6 +23,11 @@ fn stored_text() -> Text {
   text.utf8_lossy()
 }
 
+fn checked_usage() -> Usage {
+  var forest = open("store")
+  forest.check()
+}
+
 fn Forest.text_of(edit self, node: Node) -> Text {
   var text = List<u8>()
   @print(node, piece => text.extend(piece))
@@ -102,4 +107,18 @@ test "a search across a hundred leaves reads only the pages at its two ends" {
   b = try forest.numbered(root, root.size() - 1)
   expect forest.common_ancestor(a, b) == root
   expect forest.shape?.height == 3 and forest.pages_read() == 7
+}
+
+test "a check accounts for every page" {
+  new_store("(a,b);".repeat(1000))  // Each tree takes six bits and four bytes.
+  expect checked_usage() == Usage { page_size: 256, shape_pages: 4, name_pages: 17, free_pages: 0 }
+}
+
+test "a check finds a false summary, and a lost page" {
+  new_store("(a,b);")
+  change("store", (edit forest) => if edit forest.shape is some(root) { root.total.lows = 2 })
+  expect checked_usage() fails Damaged { problem: "page 1 doesn't match its summary" }
+
+  change("store", (edit forest) => (forest.shape, forest.names) = (none, none))
+  expect checked_usage() fails Damaged { problem: "a page is lost, or is used twice" }
 }
