@@ -1,6 +1,7 @@
 // How a user names a node: `3` is tree 3's root, `3/Samoan` is the node of that name in it, and
 // `3:17` is its 17th node.
-import ./forest/forest { Forest, Node }
+import ./forest/forest { Forest }
+import ./shape/nodes { Node }
 
 pub data Address { tree: Size, within: Within }
 

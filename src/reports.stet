@@ -1,7 +1,8 @@
 // The commands that only read a forest.
 import io
 import ./address { Address }
-import ./forest/forest { Forest, Node }
+import ./forest/forest { Forest }
+import ./shape/nodes { Node }
 
 pub fn print(edit trees: Forest, subtree: Address?) {
   wanted = subtree else return io.with_stdout(write => trees.print_all(write))

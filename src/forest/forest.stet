@@ -11,17 +11,11 @@ import ../pages/pager { PageSize, Pager }
 import ../rope/contents { Run }
 import ../rope/pieces
 import ../rope/rope { Link }
+import ../shape/nodes { Node }
 import ../shape/parens { Parens }
 import ../shape/summary { Goal, Paren, Search, Summary }
 
 pub type Forest { pages: Pager, shape: Link<Parens>? = none, names: Link<Names>? = none }
-
-// A node is the run from its opening parenthesis to just after its closing one. Any edit to the
-// forest makes it stale.
-pub type Node { pub readonly start: Size, pub readonly end: Size }
-
-// How many nodes its subtree has.
-pub fn Node.size(self) -> Size { (@end - @start) / 2 }
 
 pub fn create(folder: Path, page_size: PageSize = 4096) { pager.create(folder, page_size) }
 
