@@ -4,6 +4,7 @@ import file_changes
 import io
 import system
 import ./address { Address }
+import ./changes { Change }
 import ./forest/forest { Forest }
 import ./names { Name }
 import ./pages/page_file { Damaged }
@@ -26,6 +27,7 @@ type Command =
   | find(name: Name)                         // list the nodes that have a name
   | show(node: Address)                      // describe a node
   | ancestor(node: Address, other: Address)  // describe two nodes' nearest common ancestor
+  | change(Change)                           // rearrange the trees, in one commit
   | check                                    // verify every page, and print the store's sizes
 
 data AddOptions {
@@ -95,6 +97,7 @@ fn run(options: Options) {
     :find(name) => store.read((edit trees) => reports.find(edit trees, name))
     :show(node) => store.read((edit trees) => reports.show(edit trees, node))
     :ancestor(a, b) => store.read((edit trees) => reports.ancestor(edit trees, a, b))
+    :change(change) => store.change((edit trees) => change.apply(edit trees))
     :check => store.read((edit trees) => reports.check(edit trees))
   }
 }

@@ -74,6 +74,30 @@ test "only nodes of one tree have a common ancestor" with scenarios {
   })
 }
 
+test "a branch moves with its names, within a tree or between trees" with scenarios {
+  with_store(() => {
+    expect output_of("change move 1/Eastern before 1/Niuean") == "moved to 1:6\n"
+    expect output_of("print 1")
+      == "((Samoan)Nuclear,(Tongan,(Māori,Hawaiʻi)Eastern,Niuean)Tongic)Polynesian;\n"
+    expect output_of("change move 2:5 under 1/Samoan") == "moved to 1:3\n"
+    expect output_of("change prune 1/Tongic") == "pruned to 3:6\n"
+    expect output_of("change move 2 after 3") == "moved to 3:3\n"
+    expect output_of("print").lines() == [
+      "((((Lau,Kwaio))Samoan)Nuclear)Polynesian;",
+      "(Tongan,(Māori,Hawaiʻi)Eastern,Niuean)Tongic;",
+      "('''Are''are','Sa''a')Malaita;",
+    ]
+  })
+}
+
+test "a move into a node's own descendants is refused" with scenarios {
+  with_store(
+    () => for place in ["under 1/Nuclear", "under 1/Māori", "before 1/Samoan", "after 1/Eastern"] {
+      expect_failure("change move 1/Nuclear {place}", 1, "a node can't move into its own subtree")
+    }
+  )
+}
+
 test "check prints the store's sizes" with scenarios {
   with_store(() => {
     _ = output_of("add -", "(,,);".repeat(4000))
@@ -112,6 +136,8 @@ test "a command that's waiting for its input holds nobody up" with scenarios {
 table Concurrent | arguments: Str {
   print          | "s print"
   add            | "s add samples"
+  move           | "s change move 1/Nuclear under 1/Tongic"
+  reverse_move   | "s change move 1/Tongic under 1/Nuclear"
 }
 
 test "two commands at once act as if one ran after the other" (
@@ -125,5 +151,12 @@ test "whatever fails, all of a file's trees are added or none" with scenarios {
   with_store(() => {
     write_file("many", samples.repeat(120))
     check_all_or_nothing("s add many", reads: ["s print"])
+  })
+}
+
+test "whatever fails, a move happens whole or not at all" with scenarios {
+  with_store(() => {
+    _ = output_of("add -", samples.repeat(120))
+    check_all_or_nothing("s change move 1/Nuclear under 200", reads: ["s print", "s check"])
   })
 }

@@ -1,6 +1,6 @@
 // The storage engine. A forest is two ropes in one file of pages: its shape, as parentheses, and
 // its names. The nth name belongs to the nth closing parenthesis.
-part audit, search, text
+part audit, edits, search, text
 
 import cursor
 import io
@@ -11,9 +11,10 @@ import ../pages/pager { PageSize, Pager }
 import ../rope/contents { Run }
 import ../rope/pieces
 import ../rope/rope { Link }
-import ../shape/nodes { Node }
+import ../shape/nodes { Node, Placement }
 import ../shape/parens { Parens }
 import ../shape/summary { Goal, Paren, Search, Summary }
+import ./stretch { Stretch }
 
 pub type Forest { pages: Pager, shape: Link<Parens>? = none, names: Link<Names>? = none }
 

@@ -122,3 +122,94 @@ test "a check finds a false summary, and a lost page" {
   change("store", (edit forest) => (forest.shape, forest.names) = (none, none))
   expect checked_usage() fails Damaged { problem: "a page is lost, or is used twice" }
 }
+
+type Action = move(Placement) | prune
+
+const actions: List<Action> = [:move(:under), :move(:before), :move(:after), :prune]
+
+// Does the same to both, at random nodes.
+fn act(edit forest: Forest, edit plain: Model, edit rng: random.Rng, action: Action) {
+  // Most nodes have few descendants, so picking from a lineage makes large branches and cycles
+  // common.
+  picked = plain.random_node(edit rng) else return
+  id = rng.choice(plain.lineage(picked)) else return
+  node = forest.node_for(plain, id)
+  match action {
+    :move(placement) => {
+      other = plain.random_node(edit rng) else return
+      target = [id, picked, other, other][rng.below(4)]
+      anchor = forest.node_for(plain, target)
+      parent = if placement is :under { target } else { plain.nodes[target].parent }
+      if plain.lineage(parent).has(id) {
+        expect forest.move(node, placement, anchor) fails WouldCycle {}
+        return
+      }
+
+      if target != id {
+        plain.detach(id)
+        plain.attach(id, parent, match placement {
+          :under => plain.nodes[target].children.size
+          :before => plain.birth_order(target)
+          :after => plain.birth_order(target) + 1
+        })
+      }
+
+      expect forest.move(node, placement, anchor) == forest.node_for(plain, id)
+    }
+    :prune => {
+      plain.detach(id)
+      plain.attach(id, 0, plain.roots().size)
+      expect forest.prune(node) == forest.node_for(plain, id)
+    }
+  }
+}
+
+test "edits agree with relinking plain nodes" (seed: u32, is_tall: Bool) {
+  var rng = random.new(seed)
+  var plain = random_model(edit rng, if is_tall { tall } else { 8 })
+  new_store(plain.text())
+  for _ in 0..10 {
+    change(
+      "store",
+      (edit forest) => for _ in 0..4 {
+        act(edit forest, edit plain, edit rng, actions[rng.below(actions.size)])
+      },
+    )
+
+    expect stored_text() == plain.text()
+    expect checked_usage() succeeds
+  }
+}
+
+// Moves the first tree's first half, which spans many pages, into the second tree.
+fn move_large_branch() {
+  change("store", (edit forest) => {
+    (first, second) = (forest.tree(1) else return, forest.tree(2) else return)
+    branch = forest.numbered(first, first.size() / 2) else return
+    _ = forest.move(branch, :under, second)
+  })
+}
+
+test "a power cut or a failed write at any step of a move leaves the old forest or the new" {
+  leaves = List.filled_by(1500, index => if index % 10 == 0 { "n{index}" } else { "" }).join(",")
+  before = "(({leaves})a,({leaves})b)c;\n({leaves})d;\n"
+  after = "(({leaves})b)c;\n({leaves},({leaves})a)d;\n"
+  new_store(before)
+
+  last_step = 50
+  step = each(0..=last_step)
+  Disk.garbles_torn_writes = true
+  if each(true, false) { Disk.power_loss_after = step } else { Disk.failing_changes = [step] }
+  var is_confirmed = true
+  move_large_branch() catch io.Error(_) { is_confirmed = false }
+  if step == last_step { expect is_confirmed and io.list_names("store") == ["pages"] }
+
+  Disk.failing_changes = []
+  Disk.restart(each(0..3))
+  survivor = stored_text()
+  expect survivor == after or (survivor == before and not is_confirmed)
+
+  add_trees("e;")
+  expect stored_text() == "{survivor}e;\n"
+  expect checked_usage() succeeds
+}

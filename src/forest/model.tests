@@ -84,3 +84,17 @@ pub fn Model.random_node(self, edit rng: random.Rng) -> Int? {
   everything = @members(0)
   rng.choice(everything[..everything.size - 1])
 }
+
+pub fn Model.birth_order(self, id: Int) -> Int {
+  @nodes[@nodes[id].parent].children.find(id) else panic("its parent lists it")
+}
+
+pub fn Model.detach(edit self, id: Int) {
+  parent = @nodes[id].parent
+  @nodes[parent].children.retain(child => child != id)
+}
+
+pub fn Model.attach(edit self, id: Int, parent: Int, index: Int) {
+  @nodes[id].parent = parent
+  @nodes[parent].children.insert(index, id)
+}
