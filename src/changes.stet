@@ -2,11 +2,16 @@
 import cli
 import ./address { Address }
 import ./forest/forest { Forest }
-import ./shape/nodes { Node, Placement }
+import ./names { Name }
+import ./shape/nodes { Placement }
 
 pub type Change =
   | move(node: Address, placement: Placement, target: Address)  // regraft a branch
   | prune(node: Address)  // cut a branch off, and keep it as the last tree
+  | delete(node: Address)  // remove a branch, or a whole tree
+  | rename(node: Address, name: Name)  // set a node's name
+  | group(node: Address, name: Name?)  // put a new parent above a node
+  | ungroup(node: Address)  // replace a node with its children
 
 pub Change is cli.Cli
 
@@ -21,6 +26,24 @@ pub fn Change.apply(self, edit trees: Forest) -> Text {
     :prune(wanted) => {
       pruned = trees.prune(wanted.resolve(edit trees))
       "pruned to {address.of_node(edit trees, pruned)}"
+    }
+    :delete(wanted) => {
+      node = wanted.resolve(edit trees)
+      trees.delete(node)
+      "deleted {node.size().with_noun("node", "nodes")}"
+    }
+    :rename(wanted, name) => {
+      node = wanted.resolve(edit trees)
+      trees.rename(node, name)
+      "renamed {address.of_node(edit trees, node)}"
+    }
+    :group(wanted, name) => {
+      parent = trees.group(wanted.resolve(edit trees), name else "")
+      "grouped under {address.of_node(edit trees, parent)}"
+    }
+    :ungroup(wanted) => {
+      trees.ungroup(wanted.resolve(edit trees))
+      "ungrouped"
     }
   }
 }

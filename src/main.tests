@@ -90,6 +90,28 @@ test "a branch moves with its names, within a tree or between trees" with scenar
   })
 }
 
+test "a branch is regrafted onto an edge, by group, move and ungroup" with scenarios {
+  with_store(() => {
+    expect output_of("change group 1/Tongan") == "grouped under 1:7\n"
+    _ = output_of("change move 1/Samoan after 1/Tongan")
+    expect output_of("change ungroup 1/Nuclear") == "ungrouped\n"
+    expect output_of("change rename 1:6 'West Polynesian'") == "renamed 1:6\n"
+    expect output_of("print 1")
+      == "((Māori,Hawaiʻi)Eastern,((Tongan,Samoan)'West Polynesian',Niuean)Tongic)Polynesian;\n"
+    expect run_command("s change rename 1 'a\tb'").exit_code == 2
+  })
+}
+
+test "a store can be emptied and filled again" with scenarios {
+  with_store(() => {
+    expect output_of("change delete 1") == "deleted 9 nodes\n" and output_of("print 1") == malaita
+    _ = output_of("change delete 1")
+    expect output_of("check") == "trees: 0\nnodes: 0\npages: 0 of shape, 0 of names, 2 free\n"
+    _ = output_of("add samples")
+    expect output_of("print") == samples and read_file_bytes("s/pages")?.size == 3 * 4096
+  })
+}
+
 test "a move into a node's own descendants is refused" with scenarios {
   with_store(
     () => for place in ["under 1/Nuclear", "under 1/Māori", "before 1/Samoan", "after 1/Eastern"] {

@@ -1,4 +1,4 @@
-// Each edit returns its node's new position, if the node is still there.
+// Rearranges a forest. An edit that moves a node returns its new position.
 part of forest
 
 fn Forest.splice<E>(edit self, rearrange: fn(edit Stretch, edit Pager) fails E) {
@@ -40,4 +40,34 @@ pub fn Forest.move(edit self, node: Node, placement: Placement, target: Node) ->
 // Cuts a branch off, and keeps it as the forest's last tree.
 pub fn Forest.prune(edit self, node: Node) -> Node {
   @relocate(node, @summary().size() - (node.end - node.start))
+}
+
+pub fn Forest.delete(edit self, node: Node) {
+  @splice((edit whole, edit pages) => whole.erase(edit pages, node.start, node.end))
+}
+
+pub fn Forest.rename(edit self, node: Node, name: names.Name) {
+  @splice((edit whole, edit pages) => {
+    whole.erase(edit pages, node.end - 1, node.end)
+    whole.insert(edit pages, node.end - 1, stretch.closing(name))
+  })
+}
+
+// Puts a new node between this one and its parent, so that a branch can be grafted onto that edge.
+// Returns the new node.
+pub fn Forest.group(edit self, node: Node, name: names.Name) -> Node {
+  @splice((edit whole, edit pages) => {
+    whole.insert(edit pages, node.end, stretch.closing(name))
+    whole.insert(edit pages, node.start, stretch.opening())
+  })
+
+  Node { start: node.start, end: node.end + 2 }
+}
+
+// Removes just this node. Its children take its place.
+pub fn Forest.ungroup(edit self, node: Node) {
+  @splice((edit whole, edit pages) => {
+    whole.erase(edit pages, node.end - 1, node.end)
+    whole.erase(edit pages, node.start, node.start + 1)
+  })
 }

@@ -123,9 +123,18 @@ test "a check finds a false summary, and a lost page" {
   expect checked_usage() fails Damaged { problem: "a page is lost, or is used twice" }
 }
 
-type Action = move(Placement) | prune
+type Action = move(Placement) | prune | delete | rename | group | ungroup
 
-const actions: List<Action> = [:move(:under), :move(:before), :move(:after), :prune]
+const actions: List<Action> = [
+  :move(:under),
+  :move(:before),
+  :move(:after),
+  :prune,
+  :delete,
+  :rename,
+  :group,
+  :ungroup,
+]
 
 // Does the same to both, at random nodes.
 fn act(edit forest: Forest, edit plain: Model, edit rng: random.Rng, action: Action) {
@@ -134,6 +143,7 @@ fn act(edit forest: Forest, edit plain: Model, edit rng: random.Rng, action: Act
   picked = plain.random_node(edit rng) else return
   id = rng.choice(plain.lineage(picked)) else return
   node = forest.node_for(plain, id)
+  name = "ŋ".repeat([0, 3, 400][rng.below(3)])
   match action {
     :move(placement) => {
       other = plain.random_node(edit rng) else return
@@ -160,6 +170,23 @@ fn act(edit forest: Forest, edit plain: Model, edit rng: random.Rng, action: Act
       plain.detach(id)
       plain.attach(id, 0, plain.roots().size)
       expect forest.prune(node) == forest.node_for(plain, id)
+    }
+    :delete => {
+      plain.detach(id)
+      forest.delete(node)
+    }
+    :rename => {
+      plain.nodes[id].name = name
+      forest.rename(node, name)
+      expect forest.name_of(node) == name
+    }
+    :group => {
+      parent = plain.group(id, name)
+      expect forest.group(node, name) == forest.node_for(plain, parent)
+    }
+    :ungroup => {
+      plain.ungroup(id)
+      forest.ungroup(node)
     }
   }
 }

@@ -98,3 +98,18 @@ pub fn Model.attach(edit self, id: Int, parent: Int, index: Int) {
   @nodes[id].parent = parent
   @nodes[parent].children.insert(index, id)
 }
+
+// Returns the new parent.
+pub fn Model.group(edit self, id: Int, name: Str) -> Int {
+  added = @nodes.size
+  @nodes.push(ModelNode { name, parent: 0 })
+  @attach(added, @nodes[id].parent, @birth_order(id))
+  @detach(id)
+  @attach(id, added, 0)
+  added
+}
+
+pub fn Model.ungroup(edit self, id: Int) {
+  for child in copy @nodes[id].children { @attach(child, @nodes[id].parent, @birth_order(id)) }
+  @detach(id)
+}

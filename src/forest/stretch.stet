@@ -1,11 +1,12 @@
 // Part of a forest that's being edited: some parentheses, and the names of the nodes that close
 // among them. Every edit goes through here, where the two can only be cut and joined together.
 // That's what keeps each name with its node.
-import ../names { Names }
+import ../names { Name, Names }
 import ../pages/pager { Pager }
 import ../rope/pieces { Pieces }
 import ../rope/rope { Link }
 import ../shape/parens { Parens }
+import ../shape/summary { Paren }
 
 pub unique type Stretch { shape: Pieces<Parens>, labels: Pieces<Names> }
 
@@ -14,6 +15,20 @@ pub fn take_apart(edit pages: Pager, shape: Link<Parens>?, labels: Link<Names>?)
     shape: pieces.take_apart(edit pages, shape),
     labels: pieces.take_apart(edit pages, labels),
   }
+}
+
+pub fn opening() -> Stretch { of_paren(:open, Names()) }
+
+pub fn closing(name: Name) -> Stretch {
+  var labels = Names()
+  labels.push(name)
+  of_paren(:close, labels)
+}
+
+fn of_paren(paren: Paren, take labels: Names) -> Stretch {
+  var shape = Parens()
+  shape.push(paren)
+  Stretch { shape: pieces.of_run(shape), labels: pieces.of_run(labels) }
 }
 
 fn Stretch.split_off(edit self, edit pages: Pager, at: Size) -> Stretch {
@@ -33,6 +48,12 @@ pub fn Stretch.cut_out(edit self, edit pages: Pager, start: Size, end: Size) -> 
   middle = @split_off(edit pages, start)
   @append(after)
   middle
+}
+
+pub fn Stretch.erase(edit self, edit pages: Pager, start: Size, end: Size) {
+  Stretch { shape, labels } = @cut_out(edit pages, start, end)
+  shape.discard(edit pages)
+  labels.discard(edit pages)
 }
 
 pub fn Stretch.insert(edit self, edit pages: Pager, at: Size, take middle: Stretch) {
