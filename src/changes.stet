@@ -1,8 +1,11 @@
 // The commands that rearrange a forest.
 import cli
+import io
+import shlex
 import ./address { Address }
 import ./forest/forest { Forest }
 import ./names { Name }
+import ./pages/page_file { Damaged }
 import ./shape/nodes { Placement }
 
 pub type Change =
@@ -45,5 +48,39 @@ pub fn Change.apply(self, edit trees: Forest) -> Text {
       trees.ungroup(wanted.resolve(edit trees))
       "ungrouped"
     }
+  }
+}
+
+pub data RefusedLine { line: Int, reason: Text }
+
+RefusedLine is Shown {
+  fn text(self) -> Text { "line {@line}: {@reason}" }
+}
+
+// Makes the change on each line, and returns how many there were. Each sees those before it.
+pub fn apply_lines(edit trees: Forest, script: [u8]) -> Int {
+  var line = 0, applied = 0
+  for text in script.split('\n') {
+    line += 1
+    change = parse_line(text.trim_end(), line) else continue
+    _ = change.apply(edit trees) catch failure {
+      if failure is io.Error(_) | Damaged(_) { fail failure }
+      fail RefusedLine { line, reason: "{failure}" }
+    }
+
+    applied += 1
+  }
+
+  applied
+}
+
+// Returns none for a blank line or a comment.
+fn parse_line(bytes: [u8], line: Int) -> Change? {
+  text = bytes.utf8() else fail RefusedLine { line, reason: "it isn't UTF-8" }
+  words = shlex.split(text, skip_comments: true)
+    else fail RefusedLine { line, reason: "a quote is left open" }
+  if words.is_empty() { return none }
+  cli.parse<Change>("change", words.map(word => word[..])) catch e {
+    fail RefusedLine { line, reason: "{e}" }
   }
 }

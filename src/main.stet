@@ -28,6 +28,7 @@ type Command =
   | show(node: Address)                      // describe a node
   | ancestor(node: Address, other: Address)  // describe two nodes' nearest common ancestor
   | change(Change)                           // rearrange the trees, in one commit
+  | batch(file: cli.FileOrDash)              // make a change for each line, all or none
   | check                                    // verify every page, and print the store's sizes
 
 data AddOptions {
@@ -88,6 +89,15 @@ fn add_trees(store: Store, path: Path?, options: AddOptions) {
   })
 }
 
+fn run_batch(store: Store, path: Path?) {
+  contents = io.reader_or_stdin(path).read_all()
+  script = contents.strip_prefix(byte_order_mark) else contents
+  store.change((edit trees) => {
+    count = changes.apply_lines(edit trees, script)
+    "made {count.with_noun("change", "changes")}"
+  })
+}
+
 fn run(options: Options) {
   store = Store { folder: options.store.path(), counts_reads: options.count_reads }
   match options.command {
@@ -98,6 +108,7 @@ fn run(options: Options) {
     :show(node) => store.read((edit trees) => reports.show(edit trees, node))
     :ancestor(a, b) => store.read((edit trees) => reports.ancestor(edit trees, a, b))
     :change(change) => store.change((edit trees) => change.apply(edit trees))
+    :batch(file) => run_batch(store, file.path())
     :check => store.read((edit trees) => reports.check(edit trees))
   }
 }

@@ -120,6 +120,33 @@ test "a move into a node's own descendants is refused" with scenarios {
   )
 }
 
+const swap_script = """
+  # Is Samoan closer to Niuean than Tongan is?
+  move 1/Samoan before 1/Tongan
+
+  move 1/Tongan before 1/Eastern\r
+  delete "2/Sa'a"
+  """
+
+test "a batch makes its changes in order" with scenarios {
+  with_store(() => {
+    expect output_of("batch -", swap_script) == "made 3 changes\n"
+    expect output_of("print 1")
+      == "((Tongan,(Māori,Hawaiʻi)Eastern)Nuclear,(Samoan,Niuean)Tongic)Polynesian;\n"
+    expect output_of(`find "Sa'a"`) == ""
+  })
+}
+
+test "one refused line undoes its whole batch" with scenarios {
+  (line, reason) = each(
+    ("move 1 under 1/Samoan", "a node can't move into its own subtree"),
+    ("prune 3", "there's no node 3"),
+    ("delete 2/Sa'a", "a quote is left open"),
+    ("print 1", "unknown command print"),
+  )
+  with_store(() => expect_failure("batch -", 1, "line 6: {reason}", input: "{swap_script}\n{line}"))
+}
+
 test "check prints the store's sizes" with scenarios {
   with_store(() => {
     _ = output_of("add -", "(,,);".repeat(4000))
@@ -181,4 +208,8 @@ test "whatever fails, a move happens whole or not at all" with scenarios {
     _ = output_of("add -", samples.repeat(120))
     check_all_or_nothing("s change move 1/Nuclear under 200", reads: ["s print", "s check"])
   })
+}
+
+test "whatever fails, a batch happens whole or not at all" with scenarios {
+  with_store(() => check_all_or_nothing("s batch -", swap_script, reads: ["s print", "s check"]))
 }
