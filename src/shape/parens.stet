@@ -1,7 +1,7 @@
 // Runs of parentheses, packed eight to a byte. The first is the lowest bit, and a 1 opens a node.
 import cursor
 import ../rope/contents { Run, Tally, count_size, read_count, write_count }
-import ./summary { Paren, Search, Summary }
+import ./summary { Paren, Search, Summary, summaries_join }
 
 // The last byte is padded with zeros.
 pub type Parens { bytes: List<u8> = [], pub readonly size: Size = 0 }
@@ -44,12 +44,83 @@ fn Parens.append_range(edit self, source: Parens, from: Size, to: Size) {
   @bytes.truncate(needed)
 }
 
-const byte_summaries: List<Summary> = List.filled_by(256, byte => summarize_byte(u8(byte)))
+// The parentheses that these bits stand for.
+spec fn unpacked(bytes: [u8], size: Int) -> [Paren] {
+  claim result.size == max(size, 0)
 
-fn summarize_byte(byte: u8) -> Summary {
+  range_list(0, size).map(at => {
+    if ((bytes.get(at / 8) else 0) >> (at % 8)) & 1 == 1 { Paren.open } else { Paren.close }
+  })
+}
+
+type ByteTable { summaries: List<Summary> }
+  claim @summaries.size == 256
+    and every byte in 0..256 { @summaries[byte].describes(unpacked([u8(byte)], 8)) }
+
+fn ByteTable.new() -> ByteTable {
+  var summaries = List<Summary>()
+  for byte in 0..256 { summaries.push(summarize_bits(u8(byte), 8)) }
+  ByteTable { summaries }
+}
+
+inline fn ByteTable.summary(self, byte: u8) -> Summary {
+  claim result.describes(unpacked([byte], 8))
+
+  @summaries[byte]
+}
+
+const byte_table = ByteTable()
+
+fn summarize_bits(byte: u8, count: Size) -> Summary {
+  require count <= 8
+  claim result.describes(unpacked([byte], count))
+
   var total = Summary {}
-  for bit in 0..8 { total = total.then(paren_in(byte, bit).summary()) }
+  for bit in 0..count {
+    invariant total.describes(unpacked([byte], bit))
+
+    paren = paren_in(byte, bit)
+    prove unpacked([byte], bit + 1) == unpacked([byte], bit) + [paren]
+    spec before = total
+    total = total.then(paren.summary())
+    proof summaries_join(before, unpacked([byte], bit), paren.summary(), [paren])
+  }
+
   total
+}
+
+proof fn unpacks_by_bytes(bytes: [u8], index: Int, count: Int) {
+  require 0 <= index < bytes.size, 0 <= count <= 8
+  claim unpacked(bytes, 8 * index + count)
+    == unpacked(bytes, 8 * index) + unpacked([bytes[index]], count)
+}
+
+fn Parens.summarize(self) -> Summary {
+  require @size < 1 << (8 * count_size)  // A stored summary's counts hold no more.
+  claim result.describes(unpacked(@bytes, @size))
+
+  var total = Summary {}
+  for index in 0..@size / 8 {
+    invariant total.describes(unpacked(@bytes, 8 * index))
+
+    next = byte_table.summary(@bytes[index])
+    spec before = total
+    total = total.then(next)
+    proof unpacks_by_bytes(@bytes, index, 8)
+    proof summaries_join(before, unpacked(@bytes, 8 * index), next, unpacked([@bytes[index]], 8))
+  }
+
+  if @size % 8 == 0 { return total }
+  tail = summarize_bits(@bytes[@size / 8], @size % 8)
+  whole = total.then(tail)
+  proof unpacks_by_bytes(@bytes, @size / 8, @size % 8)
+  proof summaries_join(
+    total,
+    unpacked(@bytes, 8 * (@size / 8)),
+    tail,
+    unpacked([@bytes[@size / 8]], @size % 8),
+  )
+  whole
 }
 
 // Carries the search on from `start`, until it's done or this run ends.
@@ -66,7 +137,10 @@ pub fn Parens.scan(self, start: Size, edit search: Search) {
 fn Parens.scan_right(self, start: Size, edit search: Search) {
   var at = start
   while at < @size and not search.is_done() {
-    while at % 8 == 0 and at + 8 < @size and search.skip(byte_summaries[@bytes[at / 8]]) { at += 8 }
+    while at % 8 == 0 and at + 8 < @size and search.skip(byte_table.summary(@bytes[at / 8])) {
+      at += 8
+    }
+
     search.step(@at(at))
     at += 1
   }
@@ -75,7 +149,7 @@ fn Parens.scan_right(self, start: Size, edit search: Search) {
 fn Parens.scan_left(self, start: Size, edit search: Search) {
   var at = start
   while at > 0 and not search.is_done() {
-    while at % 8 == 0 and at > 8 and search.skip(byte_summaries[@bytes[at / 8 - 1]]) { at -= 8 }
+    while at % 8 == 0 and at > 8 and search.skip(byte_table.summary(@bytes[at / 8 - 1])) { at -= 8 }
     at -= 1
     search.step(@at(at))
   }
@@ -86,13 +160,7 @@ pub Parens is Run {
 
   fn empty() -> Parens { Parens {} }
 
-  fn total(self) -> Summary {
-    var total = Summary {}
-    whole_bytes = @size / 8
-    for byte in @bytes[..whole_bytes] { total = total.then(byte_summaries[byte]) }
-    for at in 8 * whole_bytes..@size { total = total.then(@at(at).summary()) }
-    total
-  }
+  fn total(self) -> Summary { @summarize() }
 
   fn append(edit self, next: Parens) { @append_range(next, 0, next.size) }
 
