@@ -7,7 +7,7 @@ import ./address { Address }
 import ./changes { Change }
 import ./forest/forest { Forest }
 import ./names { Name }
-import ./pages/page_file { Damaged }
+import ./pages/page_file { Damaged, Unconfirmed }
 import ./reports
 
 // Stores family trees as packed parentheses, in the folder STORE. A NODE is a tree's root, as in 3,
@@ -115,11 +115,17 @@ fn run(options: Options) {
 
 const refused: u8 = 1
 const storage_failed: u8 = 3
+const unconfirmed: u8 = 4
 
 fn main() -> u8 {
   options = cli.read<Options>("famtree") catch e { return cli.report(e) }
   run(options) catch failure {
-    code = if failure is io.Error(_) | Damaged(_) { storage_failed } else { refused }
+    code = match failure {
+      io.Error(_) | Damaged(_) => storage_failed
+      Unconfirmed(_) => unconfirmed
+      else => refused
+    }
+
     return io.report(code, "famtree: {system.unquoted_line("{failure}")}")
   }
 

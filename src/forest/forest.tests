@@ -227,14 +227,20 @@ test "a power cut or a failed write at any step of a move leaves the old forest 
   step = each(0..=last_step)
   Disk.garbles_torn_writes = true
   if each(true, false) { Disk.power_loss_after = step } else { Disk.failing_changes = [step] }
-  var is_confirmed = true
-  move_large_branch() catch io.Error(_) { is_confirmed = false }
-  if step == last_step { expect is_confirmed and io.list_names("store") == ["pages"] }
+  var allowed: List<Text> = [after]
+  move_large_branch() catch failure {
+    expect failure is io.Error(_) | page_file.Unconfirmed(_)
+    allowed = if failure is io.Error(_) { [before] } else { [before, after] }
+  }
+
+  if step == last_step {
+    expect allowed == [after] and io.list_names("store") == ["pages"]
+  }
 
   Disk.failing_changes = []
   Disk.restart(each(0..3))
   survivor = stored_text()
-  expect survivor == after or (survivor == before and not is_confirmed)
+  expect allowed.has(survivor)
 
   add_trees("e;")
   expect stored_text() == "{survivor}e;\n"

@@ -18,6 +18,15 @@ Damaged is Shown {
   fn text(self) -> Text { "the store is damaged: {@problem}" }
 }
 
+// The change can be read, so making it again would make it twice.
+pub data Unconfirmed { cause: io.Error }
+
+Unconfirmed is Shown {
+  fn text(self) -> Text {
+    "the change was made, but a power cut could still undo it: {@cause}"
+  }
+}
+
 data Index {
   old_file_size: Size,
   page_size: u16,
@@ -130,7 +139,7 @@ pub fn PageFile.commit(self) {
   journal.file.write_at(journal.offsets.size * journal.page_size, ending)
   journal.file.sync()
   io.rename("{@folder}/journal.draft", "{@folder}/journal", durable: false)
-  io.sync(@folder)
+  io.sync(@folder) catch cause { fail Unconfirmed { cause } }
 }
 
 // Copies the committed journal into `pages`. If this is cut short, it can simply be done again.

@@ -48,7 +48,9 @@ test "a power cut at any step leaves all of a change or none" {
     file.commit()
     is_committed = true
     file.checkpoint()
-  } catch io.Error(_) {}
+  } catch failure {
+    expect failure is io.Error(_) | Unconfirmed(_)
+  }
 
   Disk.restart(each(0..10))
   survived = is_changed()
@@ -56,6 +58,15 @@ test "a power cut at any step leaves all of a change or none" {
 
   _ = open_to_change("store")
   expect is_changed() == survived
+}
+
+test "a commit whose last sync failed says that its change was made" {
+  create("store", page_of('a'))
+  file = draft_change()
+  Disk.syncs_before_failure = 1
+  expect file.commit() fails Unconfirmed { .. }
+  _ = take file
+  expect is_changed()
 }
 
 test "a checkpoint whose sync failed is done again from the journal" {
