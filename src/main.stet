@@ -24,12 +24,14 @@ type Command =
   | init                                     // make an empty store
   | add(file: cli.FileOrDash, AddOptions)    // add a Newick file's trees (- is standard input)
   | print(node: Address?)                    // print a subtree as Newick, or else every tree
-  | find(name: Name)                         // list the nodes that have a name
+  | find(name: SoughtName)                   // list the nodes that have a name
   | show(node: Address)                      // describe a node
   | ancestor(node: Address, other: Address)  // describe two nodes' nearest common ancestor
   | change(Change)                           // rearrange the trees, in one commit
   | batch(file: cli.FileOrDash)              // make a change for each line, all or none
   | check                                    // verify every page, and print the store's sizes
+
+type SoughtName = Name where not it.is_empty(), "can't be empty"
 
 data AddOptions {
   drop_lengths: Bool,  // accept branch lengths, and leave them out
@@ -43,6 +45,14 @@ fn Store.read<E>(self, work: fn(edit Forest) fails E) {
   var trees = forest.open(@folder)
   work(edit trees)
   @report_reads(trees)
+}
+
+// Prints what `work` returns, once the store is unlocked, since whatever reads it may be changing
+// the same store.
+fn Store.ask<E>(self, work: fn(edit Forest) -> Text fails E) {
+  var answer = ""
+  @read((edit trees) => answer = work(edit trees))
+  io.with_stdout(write => write(answer))
 }
 
 // Prints what `work` returns, once its change has been committed.
@@ -104,12 +114,12 @@ fn run(options: Options) {
     :init => forest.create(store.folder)
     :add(file, add) => add_trees(store, file.path(), add)
     :print(node) => store.read((edit trees) => reports.print(edit trees, node))
-    :find(name) => store.read((edit trees) => reports.find(edit trees, name))
-    :show(node) => store.read((edit trees) => reports.show(edit trees, node))
-    :ancestor(a, b) => store.read((edit trees) => reports.ancestor(edit trees, a, b))
+    :find(name) => store.ask((edit trees) => reports.find(edit trees, name))
+    :show(node) => store.ask((edit trees) => reports.show(edit trees, node))
+    :ancestor(a, b) => store.ask((edit trees) => reports.ancestor(edit trees, a, b))
     :change(change) => store.change((edit trees) => change.apply(edit trees))
     :batch(file) => run_batch(store, file.path())
-    :check => store.read((edit trees) => reports.check(edit trees))
+    :check => store.ask((edit trees) => reports.check(edit trees))
   }
 }
 

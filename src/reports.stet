@@ -1,7 +1,7 @@
 // The commands that only read a forest.
 import io
 import ./address { Address }
-import ./forest/forest { Forest }
+import ./forest/forest { Forest, Usage }
 import ./shape/nodes { Node }
 
 pub fn print(edit trees: Forest, subtree: Address?) {
@@ -10,11 +10,13 @@ pub fn print(edit trees: Forest, subtree: Address?) {
   io.with_stdout(write => trees.print(node, write))
 }
 
-pub fn find(edit trees: Forest, name: Str) {
-  trees.find(name, (tree, number) => Console.print("{address.numbered(tree, number)}"))
+pub fn find(edit trees: Forest, name: Str) -> Text {
+  var lines = ""
+  trees.find(name, (tree, number) => lines.add("{address.numbered(tree, number)}\n"))
+  lines
 }
 
-pub fn show(edit trees: Forest, wanted: Address) {
+pub fn show(edit trees: Forest, wanted: Address) -> Text {
   node = wanted.resolve(edit trees)
   describe(edit trees, node)
 }
@@ -25,34 +27,32 @@ Unrelated is Shown {
   fn text(self) -> Text { "{@a} and {@b} are in different trees" }
 }
 
-pub fn ancestor(edit trees: Forest, a: Address, b: Address) {
+pub fn ancestor(edit trees: Forest, a: Address, b: Address) -> Text {
   (first, second) = (a.resolve(edit trees), b.resolve(edit trees))
   shared = trees.common_ancestor(first, second) else fail Unrelated { a, b }
   describe(edit trees, shared)
 }
 
-fn describe(edit trees: Forest, node: Node) {
+fn describe(edit trees: Forest, node: Node) -> Text {
   location = trees.locate(node)
   name = trees.name_of(node)
-  Console.print("node: {address.numbered(location.tree, location.number)}")
-  if not name.is_empty() { Console.print("name: {name}") }
+  var lines = "node: {address.numbered(location.tree, location.number)}\n"
+  if not name.is_empty() { lines.add("name: {name}\n") }
   if trees.ancestor(node, 1) is some(parent) {
-    Console.print("parent: {address.of_node(edit trees, parent)}")
+    lines.add("parent: {address.of_node(edit trees, parent)}\n")
   }
 
-  Console.print("depth: {location.depth}")
-  Console.print("nodes: {node.size()}")
+  lines + "depth: {location.depth}\nnodes: {node.size()}\n"
 }
 
-pub fn check(edit trees: Forest) {
-  usage = trees.check()
-  Console.print("trees: {trees.tree_count()}")
-  Console.print("nodes: {trees.node_count()}")
-  Console.print(
-    "pages: {usage.shape_pages} of shape, {usage.name_pages} of names, {usage.free_pages} free"
-  )
+pub fn check(edit trees: Forest) -> Text {
+  Usage { page_size, shape_pages, name_pages, free_pages } = trees.check()
+  var lines = "trees: {trees.tree_count()}\nnodes: {trees.node_count()}\n"
+  lines.add("pages: {shape_pages} of shape, {name_pages} of names, {free_pages} free\n")
   if trees.node_count() > 0 {
-    bits = F64(8 * usage.page_size * usage.shape_pages) / F64(trees.node_count())
-    Console.print("shape bits per node: {bits.to_fixed(2)}")
+    bits = F64(8 * page_size * shape_pages) / F64(trees.node_count())
+    lines.add("shape bits per node: {bits.to_fixed(2)}\n")
   }
+
+  lines
 }

@@ -30,6 +30,15 @@ for _ in $(seq 13); do
 done
 expect_text out 'added trees 4097 to 8192'
 
+# What find prints can drive changes, even while find has more to print.
+yes 'Rotuman;' | head -n 30000 | "$PROGRAM" store add - > out
+"$PROGRAM" store find Rotuman | {
+  read -r node
+  timeout 60 "$PROGRAM" store change rename "$node" Fäeag_Rotuam > out
+  cat > /dev/null
+}
+expect_text out 'renamed 8193:1'
+
 expect_exit 3 "$PROGRAM" missing print
 expect_text err 'no such file or folder'
 
