@@ -2,18 +2,22 @@
 import cli
 import io
 import shlex
+import system
 import ./address { Address }
 import ./forest/forest { Forest }
 import ./names { Name }
 import ./pages/page_file { Damaged }
 import ./shape/nodes { Placement }
 
+// An argument's bytes that aren't UTF-8 arrive as stand-in characters, which mustn't be stored.
+pub type TypedName = Name where system.raw_name_bytes(it) == it.bytes, "has to be UTF-8"
+
 pub type Change =
-  | move(node: Address, placement: Placement, target: Address)  // regraft a branch
+  | move(node: Address, placement: Placement, target: Address)  // put it under, before or after
   | prune(node: Address)  // cut a branch off, and keep it as the last tree
   | delete(node: Address)  // remove a branch, or a whole tree
-  | rename(node: Address, name: Name)  // set a node's name
-  | group(node: Address, name: Name?)  // put a new parent above a node
+  | rename(node: Address, name: TypedName)  // set a node's name
+  | group(node: Address, name: TypedName?)  // put a new parent above a node
   | ungroup(node: Address)  // replace a node with its children
 
 pub Change is cli.Cli

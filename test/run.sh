@@ -39,6 +39,9 @@ yes 'Rotuman;' | head -n 30000 | "$PROGRAM" store add - > out
 }
 expect_text out 'renamed 8193:1'
 
+expect_exit 2 "$PROGRAM" store change rename 1 "$(printf 'F\344eag')"
+expect_text err 'has to be UTF-8'
+
 expect_exit 3 "$PROGRAM" missing print
 expect_text err 'no such file or folder'
 
