@@ -1,0 +1,71 @@
+#!/usr/bin/env python3
+"""Runs the built program on many thousands of trees, and on one tree of 50 million nodes."""
+import os
+import random
+import subprocess
+
+rng = random.Random(1)
+
+
+def famtree(command, text=""):
+    """Returns what the command prints, and how many pages it read."""
+    words = [os.environ["PROGRAM"], "--count-reads", *command.split()]
+    done = subprocess.run(words, input=text, text=True, capture_output=True)
+    assert done.returncode == 0, done.stderr
+    return done.stdout, int(done.stderr.removeprefix("pages read: ") or 0)
+
+
+def new_store(store, text):
+    famtree(f"{store} init")
+    famtree(f"{store} add -", text)
+    assert famtree(f"{store} print")[0] == text
+    assert bits_per_node(store) < 2.05
+
+
+def bits_per_node(store):
+    return float(famtree(f"{store} check")[0].split()[-1])
+
+
+def random_tree(names):
+    branches = rng.sample(names, len(names))
+    while len(branches) > 1:
+        last = branches.pop()
+        other = rng.randrange(len(branches))
+        branches[other] = f"({branches[other]},{last})"
+    return branches[0]
+
+
+def shuffle_many_trees():
+    languages = [f"Language{number}" for number in range(200)]
+    shapes = [random_tree(languages) for _ in range(100)]
+    trees = [f"{rng.choice(shapes)}Candidate{number};\n" for number in range(20_000)]
+    new_store("many", "".join(trees))
+
+    script = ""
+    for _ in range(5000):
+        target, source = sorted(rng.sample(range(len(trees)), 2))
+        trees.insert(target, trees.pop(source))
+        script += f"move {source + 1} before {target + 1}\n"
+    famtree("many batch -", script)
+
+    assert famtree("many print")[0] == "".join(trees)
+    assert famtree("many find Language7")[0].count("\n") == len(trees)
+    assert bits_per_node("many") < 2.55
+
+
+def regraft_a_huge_tree():
+    half = "(" + ",".join([random_tree([""] * 50_000)] * 250) + ")"
+    size = 250 * 99_999 + 1
+    new_store("huge", f"({half}West,{half}East)Oceanic;\n")
+
+    answer, reads = famtree(f"huge ancestor 1:1000 1:{size + size // 2}")
+    assert "name: Oceanic" in answer and reads <= 12
+
+    _, reads = famtree(f"huge change move 1:{size} under 1:{2 * size}")
+    assert reads <= 40
+    assert famtree("huge print")[0] == f"({half[:-1]},{half}West)East)Oceanic;\n"
+    assert bits_per_node("huge") < 2.05
+
+
+shuffle_many_trees()
+regraft_a_huge_tree()
