@@ -4,3 +4,5 @@ stet 55 sha384:26ddffcae810c9e652173bd82c143449b901fbec22662ef3d37be99e9c436ea6b
 limits src/main.stet
   may read args
   may edit $1
+  // main reads the user's files. The store's own are reached only through its journal.
+  only src/main, src/pages/page_file may use files

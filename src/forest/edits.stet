@@ -46,7 +46,7 @@ pub fn Forest.delete(edit self, node: Node) {
   @splice((edit whole, edit pages) => whole.erase(edit pages, node.start, node.end))
 }
 
-pub fn Forest.rename(edit self, node: Node, name: names.Name) {
+pub fn Forest.rename(edit self, node: Node, name: Name) {
   @splice((edit whole, edit pages) => {
     whole.erase(edit pages, node.end - 1, node.end)
     whole.insert(edit pages, node.end - 1, stretch.closing(name))
@@ -55,7 +55,7 @@ pub fn Forest.rename(edit self, node: Node, name: names.Name) {
 
 // Puts a new node between this one and its parent, so that a branch can be grafted onto that edge.
 // Returns the new node.
-pub fn Forest.group(edit self, node: Node, name: names.Name) -> Node {
+pub fn Forest.group(edit self, node: Node, name: Name) -> Node {
   @splice((edit whole, edit pages) => {
     whole.insert(edit pages, node.end, stretch.closing(name))
     whole.insert(edit pages, node.start, stretch.opening())

@@ -4,7 +4,7 @@ part audit, edits, search, text
 
 import cursor
 import io
-import ../names { Names, Unpacker }
+import ../names { Name, Names, Unpacker }
 import ../newick
 import ../pages/page_file { Damaged, PageNumber }
 import ../pages/pager { PageSize, Pager }
@@ -24,6 +24,8 @@ pub fn open(folder: Path) -> Forest { load(pager.open_to_read(folder)) }
 
 // Runs `work` as one commit. If it fails, the store stays as it was.
 pub fn change<T: Owned, E>(folder: Path, work: fn(edit Forest) -> T fails E) -> T {
+  claim if succeeds { Pager.commit returned _ }
+
   var forest = load(pager.begin_change(folder))
   outcome = work(edit forest) catch failure {
     forest.pages.abandon()
