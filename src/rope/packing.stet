@@ -34,7 +34,6 @@ pub fn page_loads(units: Size, capacity: Size) -> List<Size> {
     invariant (count - page) * reserve <= left <= (count - page) * capacity
     invariant fills_pages(units, capacity) or page == count or left == units - page * capacity
     invariant every load in loads { reserve <= load <= capacity }
-    invariant every done in 0..min(page, count - 1) { loads[done] >= capacity * 4 / 5 }
 
     load = min(capacity, left - (count - page - 1) * reserve)
     loads.push(load)

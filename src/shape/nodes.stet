@@ -70,22 +70,8 @@ proof fn cut_keeps_balance(forest: [Paren], node: Node) {
   claim balances(forest[node.start..node.end])
   claim balances(forest[..node.start] + forest[node.end..])
 
-  branch = forest[node.start..node.end]
-  prove every end in 0..=branch.size {
-    depth(branch[..end]) == depth(forest[..node.start + end]) - depth(forest[..node.start])
-  } by {
-    prove forest[..node.start + end] == forest[..node.start] + branch[..end]
-  }
-
   rest = forest[..node.start] + forest[node.end..]
-  prove every end in 0..=rest.size { depth(rest[..end]) >= 0 } by {
-    if end <= node.start {
-      prove rest[..end] == forest[..end]
-    } else {
-      prove rest[..end] == forest[..node.start] + forest[node.end..end + branch.size]
-      prove forest[..end + branch.size] == forest[..node.end] + forest[node.end..end + branch.size]
-    }
-  }
+  prove every end in 0..=rest.size { depth(rest[..end]) >= 0 }
 }
 
 proof fn graft_keeps_balance(stock: [Paren], at: Int, branch: [Paren]) {
@@ -93,16 +79,7 @@ proof fn graft_keeps_balance(stock: [Paren], at: Int, branch: [Paren]) {
   claim balances(stock[..at] + branch + stock[at..])
 
   whole = stock[..at] + branch + stock[at..]
-  prove every end in 0..=whole.size { depth(whole[..end]) >= 0 } by {
-    if end <= at {
-      prove whole[..end] == stock[..end]
-    } else if end <= at + branch.size {
-      prove whole[..end] == stock[..at] + branch[..end - at]
-    } else {
-      prove whole[..end] == stock[..at] + branch + stock[at..end - branch.size]
-      prove stock[..end - branch.size] == stock[..at] + stock[at..end - branch.size]
-    }
-  }
+  prove every end in 0..=whole.size { depth(whole[..end]) >= 0 }
 }
 
 // In (()(()))(), the node at 3 is the first root's second child.

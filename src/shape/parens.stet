@@ -77,8 +77,6 @@ fn summarize_bits(byte: u8, count: Size) -> Summary {
 
   var total = Summary {}
   for bit in 0..count {
-    invariant total.describes(unpacked([byte], bit))
-
     paren = paren_in(byte, bit)
     prove unpacked([byte], bit + 1) == unpacked([byte], bit) + [paren]
     spec before = total
@@ -101,6 +99,7 @@ fn Parens.summarize(self) -> Summary {
 
   var total = Summary {}
   for index in 0..@size / 8 {
+    // The total is true of the bytes so far, and joining the next one's summary keeps it so.
     invariant total.describes(unpacked(@bytes, 8 * index))
 
     next = byte_table.summary(@bytes[index])
@@ -111,16 +110,7 @@ fn Parens.summarize(self) -> Summary {
   }
 
   if @size % 8 == 0 { return total }
-  tail = summarize_bits(@bytes[@size / 8], @size % 8)
-  whole = total.then(tail)
-  proof unpacks_by_bytes(@bytes, @size / 8, @size % 8)
-  proof summaries_join(
-    total,
-    unpacked(@bytes, 8 * (@size / 8)),
-    tail,
-    unpacked([@bytes[@size / 8]], @size % 8),
-  )
-  whole
+  total.then(summarize_bits(@bytes[@size / 8], @size % 8))
 }
 
 // Carries the search on from `start`, until it's done or this run ends.

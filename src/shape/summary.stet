@@ -155,16 +155,11 @@ pub proof fn summary_decides(summary: Summary, run: [Paren], goal: Goal) {
   require summary.describes(run)
   claim summary.reaches(goal) == holds_answer(run, goal)
 
-  prove run[..run.size] == run
   prove every at in 0..=run.size {
     depth(run[at..]) == depth(run) - depth(run[..at]) and visits(run[..at], 0) <= visits(run, 0)
-  } by {
-    prove run[..at] + run[at..] == run
-    visits_of_joined(run[..at], run[at..], 0)
   }
 
   size_is_opens_and_closes(run)
-  prove summary.reaches(goal) == holds_answer(run, goal) by { cases goal }
 }
 
 // A search under way: what it's looking for, and the summary of what it has passed.

@@ -13,21 +13,11 @@ proof fn no_visits_below_lowest(run: [Paren], level: Int) {
 proof fn lowest_of_joined(a: [Paren], b: [Paren]) {
   claim lowest_depth(a + b) == min(lowest_depth(a), depth(a) + lowest_depth(b))
 
-  if b.is_empty() {
-    prove a + b == a and a[..a.size] == a
-  } else {
-    lowest_of_joined(a, b[..b.size - 1])
-    prove (a + b)[..a.size + b.size - 1] == a + b[..b.size - 1]
-  }
+  if not b.is_empty() { lowest_of_joined(a, b[..b.size - 1]) }
 }
 
 proof fn visits_of_joined(a: [Paren], b: [Paren], level: Int) {
   claim visits(a + b, level) == visits(a, level) + visits(b, level - depth(a))
 
-  if b.is_empty() {
-    prove a + b == a
-  } else {
-    visits_of_joined(a, b[..b.size - 1], level)
-    prove (a + b)[..a.size + b.size - 1] == a + b[..b.size - 1]
-  }
+  if not b.is_empty() { visits_of_joined(a, b[..b.size - 1], level) }
 }
