@@ -13,3 +13,15 @@
 5. A search skips a page only when its depth summary proves that the answer can't be there.
 6. A tree prints back as it was stored, and a damaged page is reported and never printed as a tree.
 7. The shape takes about two bits per node, however much the trees are rearranged.
+
+## Other rules
+- A name is UTF-8 with no control characters, and has any length. Names are compared byte for byte, so case and the way an accent is encoded both matter. An underscore stays an underscore.
+- Names may repeat or be empty. `3/NAME` is refused if tree 3 has that name twice, and neither it nor `find` takes the empty name.
+- Names have no index: `3/NAME` reads all of tree 3, and `find` the whole forest. `3:17` takes only a few reads.
+- Newick comments and spacing aren't kept. A lone `;` is a tree of one unnamed node.
+- A move or a deletion leaves the old parent in place, even with one child or none.
+- Moving a node before or after a root makes it a tree. Moving it before or after itself changes nothing. Ungrouping a root makes each child a tree.
+- A batch's lines are quoted as in a shell, and `#` starts a comment. Each line sees the numbering that the lines before it left. If one is refused, none is made.
+- Readers share a store, and a change waits until it has the store alone. `print` holds the store until its output has been read, so a loop that reads a long print mustn't change that store as it goes. `add` and `batch` read a pipe to its end first, so they can be fed by `print`.
+- If a committed change can't be copied out of the journal, as on a full disk, the command warns and succeeds. Readers see the change, and the next writer finishes the copy. So a backup has to take the whole folder.
+- Freed pages are reused, but the file never shrinks. Page numbers have 32 bits, so a store holds up to 16 TiB.
