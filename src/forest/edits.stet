@@ -26,7 +26,7 @@ WouldCycle is Shown {
 // Moves a node, with all that's below it. The target may be in another tree.
 pub fn Forest.move(edit self, node: Node, placement: Placement, target: Node) -> Node {
   claim if target.start < target.end and target.descends_from(node) {
-    fails WouldCycle and Forest.relocate never called
+    fails WouldCycle and stretch.take_apart never called
   }
 
   claim before Forest.relocate(_, moved, at) {

@@ -122,9 +122,14 @@ pub fn PageFile.discard_draft(self) { io.remove("{@folder}/journal.draft", durab
 // Once this returns, the change survives a kill or a power cut.
 pub fn PageFile.commit(self) {
   // A journal gets its name only when it's on the disk, and that name is then synced too.
-  claim before io.rename(_, _, _) { io.File.sync returned _ }
+  claim before io.rename(_, _, _) {
+    any io.File.sync(synced) returned _ {
+      @journal is some(draft) and synced.name == draft.file.name
+    }
+  }
+
   claim before io.File.write_at(_, _, _) { io.File.sync never called }
-  claim before io.sync(_) { io.rename returned _ }
+  claim before io.sync(path) { io.rename returned _ and path.bytes == @folder.bytes }
   claim if succeeds { io.sync returned _ }
 
   journal = @journal else panic("a change has begun")
@@ -145,7 +150,10 @@ pub fn PageFile.commit(self) {
 // Copies the committed journal into `pages`. If this is cut short, it can simply be done again.
 pub fn PageFile.checkpoint(edit self) {
   // The journal is removed only once its pages have been synced.
-  claim before io.remove(_, _) { io.File.sync returned _ }
+  claim before io.remove(_, _) {
+    any io.File.sync(synced) returned _ { synced.name == old @pages.name }
+  }
+
   claim before io.File.write_at(_, _, _) { io.File.sync never called }
 
   journal = @journal else panic("a change has been committed")
