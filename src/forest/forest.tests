@@ -217,18 +217,25 @@ fn move_large_branch() {
   })
 }
 
-test "a power cut or a failed write at any step of a move leaves the old forest or the new" {
-  leaves = List.filled_by(1500, index => if index % 10 == 0 { "n{index}" } else { "" }).join(",")
-  before = "(({leaves})a,({leaves})b)c;\n({leaves})d;\n"
-  after = "(({leaves})b)c;\n({leaves},({leaves})a)d;\n"
-  new_store(before)
+const leaves =
+  List.filled_by(1500, index => if index % 10 == 0 { "n{index}" } else { "" }).join(",")
 
-  last_step = 50
+const before_move = "(({leaves})a,({leaves})b)c;\n({leaves})d;\n"
+const after_move = "(({leaves})b)c;\n({leaves},({leaves})a)d;\n"
+
+// Cuts the power or fails a write at each step of `work` in turn, and then restarts. `work` has to
+// be over by `last_step`.
+fn expect_old_or_new(
+  before: Str,
+  after: Str,
+  last_step: Size,
+  work: fn() fails io.Error | page_file.Unconfirmed | Damaged | WouldCycle | newick.BadText,
+) {
   step = each(0..=last_step)
   Disk.garbles_torn_writes = true
   if each(true, false) { Disk.power_loss_after = step } else { Disk.failing_changes = [step] }
   var allowed: List<Text> = [after]
-  move_large_branch() catch failure {
+  work() catch failure {
     expect failure is io.Error(_) | page_file.Unconfirmed(_)
     allowed = if failure is io.Error(_) { [before] } else { [before, after] }
   }
@@ -245,4 +252,44 @@ test "a power cut or a failed write at any step of a move leaves the old forest 
   add_trees("e;")
   expect stored_text() == "{survivor}e;\n"
   expect checked_usage() succeeds
+}
+
+test "a power cut or a failed write at any step of a move leaves the old forest or the new" {
+  new_store(before_move)
+  expect_old_or_new(before_move, after_move, 50, move_large_branch)
+}
+
+const long_tree = "{"x".repeat(2000)};\n"
+
+// Leaves a free list of two pages, the first of which has fewer pages than `long_tree` needs.
+fn new_store_with_free_pages() {
+  new_store("{before_move}{"y".repeat(16_000)};")
+  change("store", (edit forest) => if forest.tree(3) is some(root) { forest.delete(root) })
+}
+
+test "a change uses up one page of the stored free list, and goes on to the next" {
+  new_store_with_free_pages()
+  file_size = io.read("store/pages").size
+  expect checked_usage().free_pages == 62 + 7  // A full page of the list accounts for 62.
+
+  add_trees(long_tree)
+  expect checked_usage().free_pages < 62 and io.read("store/pages").size == file_size
+}
+
+test "a power cut or a failed write in a change that reuses free pages loses no tree or page" {
+  new_store_with_free_pages()
+  expect_old_or_new(before_move, before_move + long_tree, 50, () => add_trees(long_tree))
+}
+
+test "a second power cut, in recovery or in the change after it, keeps what survived the first" {
+  new_store_with_free_pages()
+  Disk.garbles_torn_writes = true
+
+  // The first cut comes early or late in copying the move out of its journal.
+  Disk.power_loss_after = each(27, 41)
+  move_large_branch()
+  Disk.restart(1)
+  expect io.exists("store/journal")
+
+  expect_old_or_new(after_move, after_move + long_tree, 70, () => add_trees(long_tree))
 }

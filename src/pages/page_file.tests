@@ -60,6 +60,60 @@ test "a power cut at any step leaves all of a change or none" {
   expect is_changed() == survived
 }
 
+// Runs `work` with the power set to fail after that many steps, and returns whether it finished.
+fn finishes_within(steps: Size, work: fn() fails io.Error | Damaged | Unconfirmed) -> Bool {
+  Disk.garbles_torn_writes = true
+  Disk.power_loss_after = steps
+  work() catch failure {
+    expect failure is io.Error(_) | Unconfirmed(_)
+    return false
+  }
+
+  true
+}
+
+test "power cuts at any two steps of recovery lose nothing" {
+  create("store", page_of('a'))
+  draft_change().commit()
+  last_step = 8
+  for _ in 0..2 {
+    steps = each(0..=last_step)
+    has_recovered = finishes_within(steps, () => _ = open_to_change("store"))
+    expect has_recovered or steps < last_step
+    Disk.restart(each(0..4))
+    expect is_changed()
+  }
+
+  _ = open_to_change("store")
+  expect io.read("store/pages") == List.filled(3 * Int(size), u8('b'))
+  expect not io.exists("store/journal")
+}
+
+test "a journal that a power cut brings back never undoes a later change" {
+  create("store", page_of('a'))
+  draft_change().commit()
+  _ = open_to_change("store")  // This removes the journal, and doesn't sync that.
+
+  last_step = 14
+  steps = each(0..=last_step)
+  var is_committed = false
+  has_finished = finishes_within(steps, () => {
+    var file = open_to_change("store")
+    file.begin(size)
+    for number in [1, 3] { file.write(u32(number), page_of('c')) }
+    file.commit()
+    is_committed = true
+    file.checkpoint()
+  })
+
+  expect has_finished or steps < last_step
+  Disk.restart(each(0..20))
+  _ = open_to_change("store")
+  letters = io.read("store/pages")
+  expect letters == "bcbc".bytes.flat_map(letter => page_of(letter))
+    or (not is_committed and letters == "bbb".bytes.flat_map(letter => page_of(letter)))
+}
+
 test "a commit whose last sync failed says that its change was made" {
   create("store", page_of('a'))
   file = draft_change()
