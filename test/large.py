@@ -53,6 +53,30 @@ def shuffle_many_trees():
     assert bits_per_node("many") < 2.55
 
 
+def thin_out_and_regroup():
+    """Scatters each kind of edit over every page, and measures the shape after each."""
+    shapes = [random_tree([""] * 100) for _ in range(100)]
+    trees = [f"({rng.choice(shapes)})Candidate{number}" for number in range(20_000)]
+    new_store("thinned", "".join(f"{tree};\n" for tree in trees))
+
+    def edit_trees(command, indexes, edited):
+        # Going backward, a deletion renumbers none of the trees that are still to come.
+        indexes = sorted(indexes, reverse=True)
+        famtree("thinned batch -", "".join(f"{command} {index + 1}\n" for index in indexes))
+        for index in indexes:
+            trees[index:index + 1] = edited(trees[index])
+        assert famtree("thinned print")[0] == "".join(f"{tree};\n" for tree in trees)
+        assert bits_per_node("thinned") < 2.55
+
+    def some_trees(count):
+        return rng.sample(range(len(trees)), count)
+
+    edit_trees("group", some_trees(5000), lambda tree: [f"({tree})"])
+    edit_trees("ungroup", some_trees(5000), lambda tree: [tree[1:tree.rindex(")")]])
+    for _ in range(3):
+        edit_trees("delete", some_trees(len(trees) // 3), lambda tree: [])
+
+
 def regraft_a_huge_tree():
     half = "(" + ",".join([random_tree([""] * 50_000)] * 250) + ")"
     size = 250 * 99_999 + 1
@@ -68,4 +92,5 @@ def regraft_a_huge_tree():
 
 
 shuffle_many_trees()
+thin_out_and_regroup()
 regraft_a_huge_tree()

@@ -191,6 +191,25 @@ fn act(edit forest: Forest, edit plain: Model, edit rng: random.Rng, action: Act
   }
 }
 
+// A smallest page has room for 2,000 parentheses or 7 links, and has to be four fifths full unless
+// it's on the right edge.
+fn expect_full_below(edit pages: Pager, link: Link<Parens>, is_edge: Bool) {
+  if link.is_leaf() {
+    expect link.items() >= if is_edge { 1 } else { 1600 }
+    return
+  }
+
+  children = link.children(edit pages)
+  expect children.size >= if is_edge { 1 } else { 5 }
+  for index, child in children {
+    expect_full_below(edit pages, child, is_edge and index == children.size - 1)
+  }
+}
+
+fn Forest.expect_full_pages(edit self) {
+  if @shape is some(root) { expect_full_below(edit @pages, root, is_edge: true) }
+}
+
 test "edits agree with relinking plain nodes" (seed: u32, is_tall: Bool) {
   var rng = random.new(seed)
   var plain = random_model(edit rng, if is_tall { tall } else { 8 })
@@ -200,12 +219,36 @@ test "edits agree with relinking plain nodes" (seed: u32, is_tall: Bool) {
       "store",
       (edit forest) => for _ in 0..4 {
         act(edit forest, edit plain, edit rng, actions[rng.below(actions.size)])
+        forest.expect_full_pages()
       },
     )
 
     expect stored_text() == plain.text()
     expect checked_usage() succeeds
   }
+}
+
+test "pages stay full as deletes or ungroups thin a forest out, and as groups crowd it" {
+  new_store("({",".repeat(18)});".repeat(600))  // Each tree has 20 nodes.
+  (action, nodes_left) = each((Action.delete, 3000), (:ungroup, 11_550), (:group, 12_450))
+
+  // A stride that's prime spreads the edits over every page.
+  change(
+    "store",
+    (edit forest) => for turn in 0..450 {
+      root = forest.tree(1 + turn * 101 % forest.tree_count()) else panic("it's one of the trees")
+      match action {
+        :delete => forest.delete(root)
+        :ungroup => forest.ungroup(root)
+        else => _ = forest.group(root, "")
+      }
+
+      forest.expect_full_pages()
+    },
+  )
+
+  expect open("store").node_count() == nodes_left
+  expect checked_usage() succeeds
 }
 
 // Moves the first tree's first half, which spans many pages, into the second tree.
