@@ -1,12 +1,39 @@
 // Runs of parentheses, packed eight to a byte. The first is the lowest bit, and a 1 opens a node.
+part parens_proofs
+
 import cursor
+import cursor/low_bits { bit_at }
 import ../rope/contents { Run, Tally, count_size, read_count, write_count }
 import ./summary { Paren, Search, Summary, summaries_join }
 
-// The last byte is padded with zeros.
 pub type Parens { bytes: List<u8> = [], pub readonly size: Size = 0 }
+  claim @bytes.size == (@size + 7) / 8
+  claim is_zero_from(@bytes, @size)  // The last byte is padded with zeros.
 
-pub fn Parens.new() -> Parens { Parens {} }
+spec fn is_zero_from(bytes: [u8], start: Int) -> Bool {
+  every at in start..8 * bytes.size { bit_at(bytes, at) == 0 }
+}
+
+// The parentheses that these bits stand for.
+spec fn unpacked(bytes: [u8], size: Int) -> [Paren] {
+  claim result.size == max(size, 0)
+
+  range_list(0, size).map(at => if bit_at(bytes, at) == 1 { Paren.open } else { Paren.close })
+}
+
+pub spec fn Parens.listed(self) -> [Paren] {
+  opaque
+
+  claim result.size == @size
+
+  unpacked(@bytes, @size)
+}
+
+pub fn Parens.new() -> Parens {
+  claim result.listed() == []
+
+  Parens {}
+}
 
 fn paren_in(byte: u8, bit: Int) -> Paren {
   if (byte >> bit) & 1 == 1 { :open } else { :close }
@@ -14,13 +41,22 @@ fn paren_in(byte: u8, bit: Int) -> Paren {
 
 pub fn Parens.at(self, position: Size) -> Paren {
   require position < @size
+  claim result == @listed()[position]
 
   paren_in(@bytes[position / 8], position % 8)
 }
 
 pub fn Parens.push(edit self, paren: Paren) {
+  claim @listed() == (old self).listed() + [paren]
+
   if @size % 8 == 0 { @bytes.push(0) }
-  if paren is :open { @bytes[@size / 8] |= u8(1 << (@size % 8)) }
+  spec before = @bytes
+  prove every at in 0..8 * before.size { bit_at(before, at) == bit_at(old @bytes, at) }
+  if paren is :open {
+    @bytes[@size / 8] |= u8(1 << (@size % 8))
+    proof sets_one_bit(before, @bytes, @size)
+  }
+
   @size += 1
 }
 
@@ -29,28 +65,70 @@ const bits_per_copy = 56
 
 fn Parens.append_range(edit self, source: Parens, from: Size, to: Size) {
   require from <= to <= source.size
+  claim @listed() == (old self).listed() + source.listed()[from..to]
 
   // The spare word lets the last bits be stored like the others.
   needed = (@size + to - from).ceil_div(8)
   @bytes.grow_to(needed + 8, 0)
-  for start in from..to by bits_per_copy {
+  var start = from
+  while start < to {
+    invariant from <= start <= to and @size == old @size + start - from
+    invariant @bytes.size == needed + 8 and is_zero_from(@bytes, @size)
+    invariant every at in 0..old @size { bit_at(@bytes, at) == bit_at(old @bytes, at) }
+    invariant every at in old @size..@size {
+      bit_at(@bytes, at) == bit_at(source.bytes, at - old @size + from)
+    }
+
     count = min(bits_per_copy, to - start)
-    word = source.bytes[start / 8..].load_le64_padded() >> (start % 8)
-    bits = word & ((u64(1) << count) - 1)
-    @bytes.store_le64(@size / 8, u64(@bytes[@size / 8]) | (bits << (@size % 8)))
+    store_bits(edit @bytes, @size, load_bits(source.bytes, start, count))
     @size += count
+    start += count
   }
 
+  spec padded = @bytes
   @bytes.truncate(needed)
+  prove every at in 0..8 * needed { bit_at(@bytes, at) == bit_at(padded, at) }
 }
 
-// The parentheses that these bits stand for.
-spec fn unpacked(bytes: [u8], size: Int) -> [Paren] {
-  claim result.size == max(size, 0)
+inline fn load_bits(bytes: [u8], start: Size, count: Size) -> u64 {
+  require count <= bits_per_copy, start / 8 <= bytes.size
+  claim every bit in 0..64 {
+    has_bit(result, bit) == (bit < count and bit_at(bytes, start + bit) == 1)
+  }
 
-  range_list(0, size).map(at => {
-    if ((bytes.get(at / 8) else 0) >> (at % 8)) & 1 == 1 { Paren.open } else { Paren.close }
-  })
+  claim result < 1 << bits_per_copy
+
+  word = bytes[start / 8..].load_le64_padded()
+  proof low_bits.padded_load_matches(word, bytes, start / 8)
+  proof low_bits.right_shift_matches(word, bytes, 8 * (start / 8), 64, start % 8)
+  proof mask_keeps_low_bits(word >> (start % 8), count)
+  (word >> (start % 8)) & ((u64(1) << count) - 1)
+}
+
+inline fn store_bits(edit bytes: [u8], start: Size, bits: u64) {
+  require start / 8 + 8 <= bytes.size
+  proved require is_zero_from(bytes, start), bits < 1 << bits_per_copy
+  claim every at in 0..8 * bytes.size {
+    bit_at(bytes, at)
+      == if at < start { bit_at(old bytes, at) } else { Int(has_bit(bits, at - start)) }
+  }
+
+  spec before = bytes
+  word = u64(bytes[start / 8]) | (bits << (start % 8))
+  bytes.store_le64(start / 8, word)
+  proof low_bits.stored_word_matches(word, bytes, start / 8)
+  prove every at in 0..8 * bytes.size {
+    bit_at(bytes, at)
+      == if at < start { bit_at(before, at) } else { Int(has_bit(bits, at - start)) }
+  } by {
+    if at / 8 < start / 8 or at / 8 >= start / 8 + 8 {
+      prove bytes[at / 8] == before[at / 8]
+      if at >= start and at - start < 64 { high_bits_are_clear(bits, at - start) }
+    } else {
+      merged_bit(before[start / 8], bits, start % 8, at - 8 * (start / 8))
+      prove Int(has_bit(word, at - 8 * (start / 8))) == bit_at(bytes, at)
+    }
+  }
 }
 
 type ByteTable { summaries: List<Summary> }
@@ -87,15 +165,9 @@ fn summarize_bits(byte: u8, count: Size) -> Summary {
   total
 }
 
-proof fn unpacks_by_bytes(bytes: [u8], index: Int, count: Int) {
-  require 0 <= index < bytes.size, 0 <= count <= 8
-  claim unpacked(bytes, 8 * index + count)
-    == unpacked(bytes, 8 * index) + unpacked([bytes[index]], count)
-}
-
 fn Parens.summarize(self) -> Summary {
   require @size < 1 << (8 * count_size)  // A stored summary's counts hold no more.
-  claim result.describes(unpacked(@bytes, @size))
+  claim result.describes(@listed())
 
   var total = Summary {}
   for index in 0..@size / 8 {
@@ -155,6 +227,9 @@ pub Parens is Run {
   fn append(edit self, next: Parens) { @append_range(next, 0, next.size) }
 
   fn split_off(edit self, items: Size) -> Parens {
+    claim @listed() == (old self).listed()[..items]
+      and result.listed() == (old self).listed()[items..]
+
     rest = @slice(items, @size)
     self = @slice(0, items)
     rest
@@ -179,6 +254,14 @@ pub Parens is Run {
 
   fn decode(edit page: cursor.Cursor) -> Parens {
     size = read_count(edit page)
-    Parens { bytes: page.bytes(size.ceil_div(8)), size }
+    var bytes = copy page.bytes(size.ceil_div(8))
+
+    // Appending relies on the padding being zeros, whatever the page has there.
+    if size % 8 > 0 {
+      proof low_bits_of_byte(bytes[size / 8], size % 8)
+      bytes[size / 8] &= u8((1 << (size % 8)) - 1)
+    }
+
+    Parens { bytes, size }
   }
 }

@@ -36,6 +36,13 @@ test "a padded page reads back" (words: List<u32>, tail: List<Paren>) {
   expect Summary.read(edit input) == parens.total()
 }
 
+test "bits after a page's last parenthesis are ignored" {
+  var input = cursor.new([3, 0, 0, 0, 0, 0, 0b1111_1101])
+  var parens = Parens.decode(edit input)
+  parens.push(:close)
+  expect parens == packed([:open, :close, :open, :close])
+}
+
 // How many parentheses a search passes, found by counting them one at a time.
 fn plain_distance(run: [Paren], goal: Goal) -> Int? {
   var depth = 0, closes = 0, subtrees = 0
