@@ -4,7 +4,7 @@ part of forest
 // Grows a run from `start` until it meets the goal, and returns its summary. Returns none if the
 // forest ends first.
 fn Forest.seek(edit self, start: Size, goal: Goal) -> Summary? {
-  var search = Search(goal)
+  var search = Search(goal, proof_only([]))
   if @shape is some(root) and not search.is_done() {
     behind = if goal.is_leftward() { root.items() - start } else { start }
     search_below(edit @pages, root, behind, edit search)

@@ -159,7 +159,7 @@ fn summarize_bits(byte: u8, count: Size) -> Summary {
     prove unpacked([byte], bit + 1) == unpacked([byte], bit) + [paren]
     spec before = total
     total = total.then(paren.summary())
-    proof summaries_join(before, unpacked([byte], bit), paren.summary(), [paren])
+    proof summaries_join(before, unpacked([byte], bit), paren.summary(), [paren], total)
   }
 
   total
@@ -178,16 +178,30 @@ fn Parens.summarize(self) -> Summary {
     spec before = total
     total = total.then(next)
     proof unpacks_by_bytes(@bytes, index, 8)
-    proof summaries_join(before, unpacked(@bytes, 8 * index), next, unpacked([@bytes[index]], 8))
+    proof summaries_join(
+      before,
+      unpacked(@bytes, 8 * index),
+      next,
+      unpacked([@bytes[index]], 8),
+      total,
+    )
   }
 
   if @size % 8 == 0 { return total }
-  total.then(summarize_bits(@bytes[@size / 8], @size % 8))
+  spec whole_bytes = unpacked(@bytes, 8 * (@size / 8))
+  last = summarize_bits(@bytes[@size / 8], @size % 8)
+  both = total.then(last)
+  proof unpacks_by_bytes(@bytes, @size / 8, @size % 8)
+  proof summaries_join(total, whole_bytes, last, unpacked([@bytes[@size / 8]], @size % 8), both)
+  both
 }
 
 // Carries the search on from `start`, until it's done or this run ends.
 pub fn Parens.scan(self, start: Size, edit search: Search) {
   require start <= @size
+  spec ahead = if (old search).goal is :rise(_) { @listed()[..start] } else { @listed()[start..] }
+  claim search.resumes(old search)
+  claim if (old search).faces(ahead) { search.has_crossed(old search, ahead.size) }
 
   if search.goal.is_leftward() {
     @scan_left(start, edit search)
@@ -196,10 +210,36 @@ pub fn Parens.scan(self, start: Size, edit search: Search) {
   }
 }
 
+inline fn Parens.byte_summary(self, start: Size) -> Summary {
+  proved require start % 8 == 0, start + 8 <= @size
+  claim result.describes(@listed()[start..start + 8])
+
+  proof unpacks_by_bytes(@bytes, start / 8, 8)
+  prove @listed()[start..start + 8] == unpacked([@bytes[start / 8]], 8)
+  byte_table.summary(@bytes[start / 8])
+}
+
 fn Parens.scan_right(self, start: Size, edit search: Search) {
+  proved require start <= @size, search.goal is not :rise(_)
+  spec is_facing = (old search).faces(@listed()[start..])
+  claim search.resumes(old search)
+  claim if is_facing { search.has_crossed(old search, @size - start) }
+
   var at = start
   while at < @size and not search.is_done() {
-    while at % 8 == 0 and at + 8 < @size and search.skip(byte_table.summary(@bytes[at / 8])) {
+    invariant start <= at <= @size and search.resumes(old search)
+    invariant if is_facing {
+      search.is_on_track() and search.distance() == (old search).distance() + at - start
+    }
+
+    while at % 8 == 0 and at + 8 < @size and search.skip(@byte_summary(at)) {
+      invariant start <= at < @size and search.resumes(old search)
+      invariant if is_facing {
+        search.faces(@listed()[at..])
+          and not search.has_arrived()
+          and search.distance() == (old search).distance() + at - start
+      }
+
       at += 8
     }
 
@@ -209,9 +249,29 @@ fn Parens.scan_right(self, start: Size, edit search: Search) {
 }
 
 fn Parens.scan_left(self, start: Size, edit search: Search) {
+  proved require start <= @size, search.goal is :rise(_)
+  spec is_facing = (old search).faces(@listed()[..start])
+  claim search.resumes(old search)
+  claim if is_facing { search.has_crossed(old search, start) }
+
   var at = start
   while at > 0 and not search.is_done() {
-    while at % 8 == 0 and at > 8 and search.skip(byte_table.summary(@bytes[at / 8 - 1])) { at -= 8 }
+    invariant 0 <= at <= start and search.resumes(old search)
+    invariant if is_facing {
+      search.is_on_track() and search.distance() == (old search).distance() + start - at
+    }
+
+    while at % 8 == 0 and at > 8 and search.skip(@byte_summary(at - 8)) {
+      invariant 0 < at <= start and search.resumes(old search)
+      invariant if is_facing {
+        search.faces(@listed()[..at])
+          and not search.has_arrived()
+          and search.distance() == (old search).distance() + start - at
+      }
+
+      at -= 8
+    }
+
     at -= 1
     search.step(@at(at))
   }

@@ -75,7 +75,7 @@ test "scanning by bytes stops where plain counting does" (
   start = Int(place) % (run.size + 1)
   for n in 0..20 {
     for goal in [Goal.length(5 * n), :closes(3 * n), :fall(n), :rise(n), :siblings(n)] {
-      var search = Search(goal)
+      var search = Search(goal, proof_only([]))
       parens.scan(start, edit search)
 
       ahead = if goal is :rise(_) { run[..start].reversed() } else { run[start..].list() }

@@ -38,6 +38,8 @@ pub spec fn balances(run: [Paren]) -> Bool {
 }
 
 pub spec fn Summary.describes(self, run: [Paren]) -> Bool {
+  claim if result { run.size == @opens + @closes } by { size_is_opens_and_closes(run) }
+
   @opens == run.count_of(:open)
     and @closes == run.count_of(:close)
     and @lowest == lowest_depth(run)
@@ -140,9 +142,9 @@ pub inline fn Summary.reaches(self, goal: Goal) -> Bool {
 }
 
 // Joining two summaries gives the summary of the joined runs.
-pub proof fn summaries_join(a: Summary, a_run: [Paren], b: Summary, b_run: [Paren]) {
-  require a.describes(a_run), b.describes(b_run)
-  claim a.then(b).describes(a_run + b_run)
+pub proof fn summaries_join(a: Summary, a_run: [Paren], b: Summary, b_run: [Paren], both: Summary) {
+  require a.describes(a_run), b.describes(b_run), both == a.then(b)
+  claim both.describes(a_run + b_run)
 
   lowest_of_joined(a_run, b_run)
   visits_of_joined(a_run, b_run, lowest_depth(a_run + b_run))
@@ -162,12 +164,89 @@ pub proof fn summary_decides(summary: Summary, run: [Paren], goal: Goal) {
   size_is_opens_and_closes(run)
 }
 
-// A search under way: what it's looking for, and the summary of what it has passed.
-pub type Search { pub readonly goal: Goal, pub readonly passed: Summary = Summary {} }
+// A search under way: what it's looking for, and the summary of what it has passed. Its route is
+// all the parentheses on that side of its starting place, in the forest's order.
+pub type Search {
+  pub readonly goal: Goal,
+  pub readonly passed: Summary = Summary {},
+  pub readonly route: ProofOnly<List<Paren>>,
+}
 
-pub fn Search.new(goal: Goal) -> Search { Search { goal } }
+// The part of a route between two distances from the starting place.
+pub spec fn leg(route: [Paren], goal: Goal, near: Int, far: Int) -> [Paren] {
+  require 0 <= near <= far <= route.size
 
-pub fn Search.is_done(self) -> Bool { @passed.reaches(@goal) }
+  if goal is :rise(_) { route[route.size - far..route.size - near] } else { route[near..far] }
+}
+
+pub spec fn is_unmet_before(route: [Paren], goal: Goal, distance: Int) -> Bool {
+  opaque
+
+  require distance <= route.size
+
+  every shorter in 0..distance { not meets(leg(route, goal, 0, shorter), goal) }
+}
+
+pub spec fn Search.distance(self) -> Int { @passed.opens + @passed.closes }
+
+// Its summary is true of the way that it has come, and it hasn't gone past the answer.
+pub spec fn Search.is_on_track(self) -> Bool {
+  opaque
+
+  claim if result { @distance() <= @route.size }
+
+  @distance() <= @route.size
+    and @passed.describes(leg(@route, @goal, 0, @distance()))
+    and is_unmet_before(@route, @goal, @distance())
+}
+
+// It's on track, and this run comes next.
+pub spec fn Search.faces(self, run: [Paren]) -> Bool {
+  @is_on_track()
+    and @distance() + run.size <= @route.size
+    and leg(@route, @goal, @distance(), @distance() + run.size) == run
+}
+
+pub spec fn Search.has_arrived(self) -> Bool {
+  opaque
+
+  @is_on_track() and meets(leg(@route, @goal, 0, @distance()), @goal)
+}
+
+// It's on track, and this is a true summary of what comes next.
+pub spec fn Search.expects(self, next: Summary) -> Bool {
+  far = @distance() + next.opens + next.closes
+  @is_on_track() and far <= @route.size and next.describes(leg(@route, @goal, @distance(), far))
+}
+
+// It has gone on from `before` to the answer, or else for this many parentheses.
+pub spec fn Search.has_crossed(self, before: Search, count: Int) -> Bool {
+  @is_on_track()
+    and before.distance() <= @distance() <= before.distance() + count
+    and (@has_arrived() or @distance() == before.distance() + count)
+}
+
+pub spec fn Search.resumes(self, before: Search) -> Bool {
+  @goal == before.goal and @route == before.route
+}
+
+pub fn Search.new(goal: Goal, route: ProofOnly<List<Paren>>) -> Search {
+  claim result.is_on_track() and result.distance() == 0
+  claim result.goal == goal and result.route == route
+
+  Search { goal, route }
+}
+
+pub fn Search.is_done(self) -> Bool {
+  claim if @is_on_track() { result == @has_arrived() }
+
+  proof if @is_on_track() {
+    summary_decides(@passed, leg(@route, @goal, 0, @distance()), @goal)
+    answer_is_on_the_way(@route, @goal, @distance())
+  }
+
+  @passed.reaches(@goal)
+}
 
 spec fn grown(passed: [Paren], next: [Paren], goal: Goal) -> [Paren] {
   if goal is :rise(_) { next + passed } else { passed + next }
@@ -189,6 +268,14 @@ pub inline fn Search.skip(edit self, next: Summary) -> Bool {
     }
   }
 
+  claim @resumes(old self)
+  claim if not result { self == old self }
+  claim if result and (old self).expects(next) {
+    @is_on_track()
+      and not @has_arrived()
+      and @distance() == (old self).distance() + next.opens + next.closes
+  }
+
   both = @including(next)
   prove every seen: List<Paren> {
     every unseen: List<Paren> {
@@ -199,18 +286,33 @@ pub inline fn Search.skip(edit self, next: Summary) -> Bool {
     }
   } by {
     if @goal is :rise(_) {
-      summaries_join(next, unseen, @passed, seen)
+      summaries_join(next, unseen, @passed, seen, both)
     } else {
-      summaries_join(@passed, seen, next, unseen)
+      summaries_join(@passed, seen, next, unseen, both)
     }
 
     summary_decides(both, grown(seen, unseen, @goal), @goal)
   }
 
   if both.reaches(@goal) { return false }
+  proof if @expects(next) {
+    spec far = @distance() + next.opens + next.closes
+    goes_on(self, next, both)
+    summary_decides(both, leg(@route, @goal, 0, far), @goal)
+    answer_is_on_the_way(@route, @goal, far)
+  }
+
   @passed = both
   true
 }
 
 // Passes one parenthesis, which may be the answer.
-pub fn Search.step(edit self, paren: Paren) { @passed = @including(paren.summary()) }
+pub fn Search.step(edit self, paren: Paren) {
+  claim @resumes(old self) and @distance() == (old self).distance() + 1
+  claim if (old self).faces([paren]) and not (old self).has_arrived() { @is_on_track() }
+
+  next = paren.summary()
+  both = @including(next)
+  proof if @faces([paren]) { goes_on(self, next, both) }
+  @passed = both
+}

@@ -21,14 +21,14 @@ test "equal counts aren't enough to balance" {
 }
 
 test "a run that dips to the answer isn't skipped, though it ends higher" {
-  var search = Search(:fall(1))
+  var search = Search(:fall(1), proof_only([]))
   expect search.skip(summary_of("(()"))
   expect not search.skip(summary_of("))((("))
   expect search.passed == summary_of("(()")
 }
 
 test "a leftward search reads each run from its end" {
-  var search = Search(:rise(1))
+  var search = Search(:rise(1), proof_only([]))
   expect search.skip(summary_of("())"))
   expect search.skip(summary_of(")("))
   expect not search.skip(summary_of(")))(("))

@@ -21,3 +21,35 @@ proof fn visits_of_joined(a: [Paren], b: [Paren], level: Int) {
 
   if not b.is_empty() { visits_of_joined(a, b[..b.size - 1], level) }
 }
+
+proof fn answer_is_on_the_way(route: [Paren], goal: Goal, distance: Int) {
+  require 0 <= distance <= route.size
+  claim holds_answer(leg(route, goal, 0, distance), goal)
+    == (meets(leg(route, goal, 0, distance), goal) or not is_unmet_before(route, goal, distance))
+
+  run = leg(route, goal, 0, distance)
+  if goal is :rise(_) {
+    prove every start in 0..=distance { run[start..] == leg(route, goal, 0, distance - start) }
+    prove every shorter in 0..=distance {
+      leg(route, goal, 0, shorter) == run[distance - shorter..]
+    }
+  } else {
+    prove every end in 0..=distance { run[..end] == leg(route, goal, 0, end) }
+  }
+}
+
+proof fn goes_on(search: Search, next: Summary, both: Summary) {
+  require search.expects(next), both == search.including(next)
+
+  spec far = search.distance() + next.opens + next.closes
+  claim both.describes(leg(search.route, search.goal, 0, far))
+
+  seen = leg(search.route, search.goal, 0, search.distance())
+  unseen = leg(search.route, search.goal, search.distance(), far)
+  prove leg(search.route, search.goal, 0, far) == grown(seen, unseen, search.goal)
+  if search.goal is :rise(_) {
+    summaries_join(next, unseen, search.passed, seen, both)
+  } else {
+    summaries_join(search.passed, seen, next, unseen, both)
+  }
+}
