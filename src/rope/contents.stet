@@ -2,32 +2,75 @@
 import cursor
 
 // What a branch page records about the items below each of its links.
+//
+// To a proof, contents are a list of symbols. An item is some symbols, the last of which ends it.
 pub trait Tally: Plain + Equal {
+  type Symbol: Plain + Equal
   const encoded_size: Size
 
+  spec ends_item(symbol: Self.Symbol) -> Bool
+  spec is_true_of(self, run: [Self.Symbol]) -> Bool
+
   zero() -> Self
+    claim result.is_true_of([])
+
   followed_by(self, next: Self) -> Self
+    claim every first: ProofOnly<List<Self.Symbol>> {
+      every second: ProofOnly<List<Self.Symbol>> {
+        if @is_true_of(first) and next.is_true_of(second) { result.is_true_of(first + second) }
+      }
+    }
+
   items(self) -> Size
+    claim every run: ProofOnly<List<Self.Symbol>> {
+      if @is_true_of(run) { result == item_count<Self>(run) }
+    }
+
   write(self, edit page: List<u8>)
   read(edit page: cursor.Cursor) -> Self fails cursor.Error
+}
+
+pub type SymbolOf<T: Tally> = T.Symbol
+
+pub spec fn item_count<T: Tally>(run: [T.Symbol]) -> Int {
+  run.count(symbol => T.ends_item(symbol))
+}
+
+// The run is just this many items, with no part of another after them.
+pub spec fn is_items<T: Tally>(run: [T.Symbol], items: Int) -> Bool {
+  item_count<T>(run) == items and (run.size == 0 or T.ends_item(run[run.size - 1]))
 }
 
 // Consecutive items, held in memory in their packed form.
 pub trait Run: Owned + Copy {
   type Total: Tally
 
+  spec symbols(self) -> [SymbolOf<Self.Total>]
+  spec symbols_before(self, unit: Int) -> [SymbolOf<Self.Total>]
+
   empty() -> Self
+    claim result.symbols() == []
+
   total(self) -> Self.Total
+    claim result.is_true_of(@symbols())
+
   append(edit self, next: Self)
+    claim @symbols() == (old self).symbols() + next.symbols()
 
   // Keeps the first `items` items, and returns the rest.
   split_off(edit self, items: Size) -> Self
+    claim @symbols() + result.symbols() == (old self).symbols()
+    claim is_items<Self.Total>(@symbols(), items)
 
   // Space is counted in units of the run's choosing, such as bits. A page may end at any unit, even
   // inside an item.
   units(self) -> Size
+    claim @symbols_before(0) == [] and @symbols_before(result) == @symbols()
+
   units_per_page(page_size: Size) -> Size
+
   slice(self, from_unit: Size, to_unit: Size) -> Self
+    claim @symbols_before(from_unit) + result.symbols() == @symbols_before(to_unit)
 
   encode(self) -> List<u8>
 

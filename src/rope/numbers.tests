@@ -11,6 +11,9 @@ pub data Numbers { values: List<u32> }
 pub Numbers is Run {
   Total = NameCount
 
+  spec fn symbols(self) -> [u8] { repeated_byte(0, @values.size) }
+  spec fn symbols_before(self, unit: Int) -> [u8] { repeated_byte(0, min(unit, @values.size)) }
+
   fn empty() -> Numbers { Numbers { values: [] } }
   fn total(self) -> NameCount { NameCount { names: @values.size } }
   fn append(edit self, next: Numbers) { @values.extend(next.values) }

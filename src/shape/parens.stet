@@ -280,6 +280,9 @@ fn Parens.scan_left(self, start: Size, edit search: Search) {
 pub Parens is Run {
   Total = Summary
 
+  spec fn symbols(self) -> [Paren] { @listed() }
+  spec fn symbols_before(self, unit: Int) -> [Paren] { @listed()[..min(max(unit, 0), @size)] }
+
   fn empty() -> Parens { Parens {} }
 
   fn total(self) -> Summary { @summarize() }
@@ -287,9 +290,6 @@ pub Parens is Run {
   fn append(edit self, next: Parens) { @append_range(next, 0, next.size) }
 
   fn split_off(edit self, items: Size) -> Parens {
-    claim @listed() == (old self).listed()[..items]
-      and result.listed() == (old self).listed()[items..]
-
     rest = @slice(items, @size)
     self = @slice(0, items)
     rest

@@ -82,10 +82,27 @@ pub fn Summary.is_balanced(self) -> Bool {
 }
 
 pub Summary is Tally {
+  Symbol = Paren
   encoded_size = 4 * count_size
 
+  spec fn ends_item(_symbol: Paren) -> Bool { true }
+  spec fn is_true_of(self, run: [Paren]) -> Bool { @describes(run) }
+
   fn zero() -> Summary { Summary {} }
-  fn followed_by(self, next: Summary) -> Summary { @then(next) }
+
+  fn followed_by(self, next: Summary) -> Summary {
+    both = @then(next)
+    prove every first: ProofOnly<List<Paren>> {
+      every second: ProofOnly<List<Paren>> {
+        if @describes(first) and next.describes(second) { both.describes(first + second) }
+      }
+    } by {
+      summaries_join(self, first, next, second, both)
+    }
+
+    both
+  }
+
   fn items(self) -> Size { @size() }
 
   fn write(self, edit page: List<u8>) {
