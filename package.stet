@@ -6,3 +6,5 @@ limits src/main.stet
   may edit $1
   // main reads the user's files. The store's own are reached only through its journal.
   only src/main, src/pages/page_file may use files
+  // A module that could report a bad read could make the proofs about ropes say nothing.
+  only src/rope/rope may use src/pages/pager.Pager.note_read

@@ -63,7 +63,20 @@ pub type Pager {
   cache: lru.Lru<PageRef, List<u8>>,
   spare: List<PageNumber> = [],  // Free pages that the stored free list doesn't have.
   pub readonly reads: Int = 0,   // Pages that came from the disk, not counting the header.
+
+  // Whether every rope page so far has read back as it was written. The proofs about ropes and
+  // forests suppose this, and the checksums are what guards it as the program runs.
+  pub readonly is_faithful: ProofOnly<Bool> = proof_only(true),
 }
+
+pub fn Pager.note_read(edit self, is_as_written: ProofOnly<Bool>) {
+  claim @is_faithful == (old @is_faithful and is_as_written)
+
+  @is_faithful = proof_only(@is_faithful and is_as_written)
+}
+
+// A bad read is never forgotten.
+pub spec fn Pager.follows(self, before: Pager) -> Bool { before.is_faithful or not @is_faithful }
 
 pub fn create(folder: Path, page_size: PageSize) {
   page_file.create(folder, Header { page_size }.page())
