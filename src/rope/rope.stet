@@ -20,6 +20,11 @@ pub spec fn symbols_of<R: Run>(links: [Link<R>]) -> [SymbolOf<R.Total>] {
   links.flat_map(link => link.written.symbols)
 }
 
+pub proof fn one_more_link<R: Run>(links: [Link<R>], at: Int) {
+  require 0 <= at < links.size
+  claim symbols_of(links[..at + 1]) == symbols_of(links[..at]) + links[at].written.symbols
+}
+
 // Its tally is true of all that's below it, and so is each tally in the pages below.
 pub spec fn Link.is_true<R: Run>(self) -> Bool {
   @total.is_true_of(@written.symbols)
@@ -89,7 +94,7 @@ pub fn total_of<R: Run>(links: [Link<R>]) -> R.Total {
   for done, link in links {
     invariant if are_true(links) { total.is_true_of(symbols_of(links[..done])) }
 
-    prove symbols_of(links[..done + 1]) == symbols_of(links[..done]) + link.written.symbols
+    proof one_more_link(links, done)
     total = total.followed_by(link.total)
   }
 
