@@ -10,6 +10,8 @@ pub spec fn Token.paren(self) -> Paren {
   if self is :open { Paren.open } else { Paren.close }
 }
 
+pub spec fn shape_of(run: [Token]) -> [Paren] { run.map(token => token.paren()) }
+
 // A spelling has a zero after each name.
 spec fn first_name_size(spelling: [u8]) -> Int {
   claim 0 <= result <= spelling.size and not spelling[..result].has(0)
@@ -22,7 +24,7 @@ spec fn first_name_size(spelling: [u8]) -> Int {
 pub spec fn paired(shape: [Paren], spelling: [u8]) -> [Token] {
   decreases shape.size
   claim result.size == shape.size
-  claim every at in 0..shape.size { result[at].paren() == shape[at] }
+  claim shape_of(result) == shape
 
   if shape.size == 0 { return [] }
   if shape[0] is :open { return [Token.open] + paired(shape[1..], spelling) }

@@ -27,6 +27,8 @@ pub fn Forest.check(edit self) -> Usage {
 }
 
 fn check_subtree<R: Run>(edit pages: Pager, link: Link<R>, edit visited: List<PageNumber>) {
+  claim pages.follows(old pages)
+
   visited.push(link.page.number)
   is_true = if link.is_leaf() {
     link.run(edit pages).total() == link.total

@@ -1,4 +1,6 @@
 // Rearranges a forest. An edit that moves a node returns its new position.
+//
+// Each edit claims exactly what the forest holds afterward, names and all, and that it's intact.
 part of forest
 
 fn Forest.splice<E>(edit self, rearrange: fn(edit Stretch, edit Pager) fails E) {
@@ -9,12 +11,28 @@ fn Forest.splice<E>(edit self, rearrange: fn(edit Stretch, edit Pager) fails E) 
 
 // `at` is a position in the forest without the node.
 fn Forest.relocate(edit self, node: Node, at: Size) -> Node {
+  spec before = (old self).tokens()
+  claim if succeeds and @pages.is_faithful and (old self).has(node) {
+    at + node.end - node.start <= before.size and @holds(spliced(before, node, at)) and @has(result)
+  }
+
+  claim if succeeds {
+    result.start == at and result.end == at + node.end - node.start
+  }
+
   @splice((edit whole, edit pages) => {
     branch = whole.cut_out(edit pages, node.start, node.end)
     whole.insert(edit pages, at, branch)
   })
 
-  Node { start: at, end: at + node.end - node.start }
+  moved = Node { start: at, end: at + node.end - node.start }
+  proof if @pages.is_faithful and (old self).has(node) {
+    prove @parens() == spliced((old self).parens(), node, at)
+    nodes.moves_keep_balance((old self).parens(), node, at, moved)
+    nodes.splices_lose_nothing(before, node, at)
+  }
+
+  moved
 }
 
 pub data WouldCycle {}
@@ -23,14 +41,46 @@ WouldCycle is Shown {
   fn text(self) -> Text { "a node can't move into its own subtree" }
 }
 
+// The node's run has gone to the gap before `before[gap]`, and the rest are in the same order.
+spec fn is_regrafted(after: [Token], before: [Token], node: Node, gap: Int) -> Bool {
+  require node.start <= node.end <= before.size
+
+  branch = before[node.start..node.end]
+  if 0 <= gap <= node.start {
+    after == before[..gap] + branch + before[gap..node.start] + before[node.end..]
+  } else {
+    node.end <= gap <= before.size
+      and after == before[..node.start] + before[node.end..gap] + branch + before[gap..]
+  }
+}
+
 // Moves a node, with all that's below it. The target may be in another tree.
 pub fn Forest.move(edit self, node: Node, placement: Placement, target: Node) -> Node {
   claim if target.start < target.end and target.descends_from(node) {
     fails WouldCycle and stretch.take_apart never called
   }
 
+  claim if fails WouldCycle and (old self).has(node) and (old self).has(target) {
+    target.descends_from(node) or (target == node and placement is :under)
+  }
+
   claim before Forest.relocate(_, moved, at) {
     moved == node and nodes.landing(node, placement, target) == at
+  }
+
+  spec before = (old self).tokens()
+  claim if succeeds and @pages.is_faithful and (old self).has(node) and (old self).has(target) {
+    @has(result)
+      and @tokens()[result.start..result.end] == before[node.start..node.end]
+      and match placement {
+        :under => is_regrafted(@tokens(), before, node, target.end - 1)
+        :before => is_regrafted(@tokens(), before, node, target.start)
+        :after => is_regrafted(@tokens(), before, node, target.end)
+      }
+  }
+
+  proof if @has(node) and @has(target) {
+    nodes.only_cycles_are_refused(@parens(), node, placement, target)
   }
 
   at = nodes.landing(node, placement, target) else fail WouldCycle {}
@@ -39,35 +89,88 @@ pub fn Forest.move(edit self, node: Node, placement: Placement, target: Node) ->
 
 // Cuts a branch off, and keeps it as the forest's last tree.
 pub fn Forest.prune(edit self, node: Node) -> Node {
+  spec before = (old self).tokens()
+  claim if succeeds and @pages.is_faithful and (old self).has(node) {
+    @holds(before[..node.start] + before[node.end..] + before[node.start..node.end])
+      and @has(result)
+      and result.end == before.size
+  }
+
   @relocate(node, @summary().size() - (node.end - node.start))
 }
 
 pub fn Forest.delete(edit self, node: Node) {
+  spec before = (old self).tokens()
+  claim if succeeds and @pages.is_faithful and (old self).has(node) {
+    @holds(before[..node.start] + before[node.end..])
+  }
+
   @splice((edit whole, edit pages) => whole.erase(edit pages, node.start, node.end))
+  proof if @pages.is_faithful and (old self).has(node) {
+    prove @parens() == (old self).parens()[..node.start] + (old self).parens()[node.end..]
+    nodes.cut_keeps_balance((old self).parens(), node)
+  }
 }
 
 pub fn Forest.rename(edit self, node: Node, name: Name) {
+  spec before = (old self).tokens()
+  claim if succeeds and @pages.is_faithful and (old self).has(node) {
+    @holds(before.with_item_at(node.end - 1, Token.close(name.bytes)))
+      and @parens() == (old self).parens()
+  }
+
   @splice((edit whole, edit pages) => {
     whole.erase(edit pages, node.end - 1, node.end)
     whole.insert(edit pages, node.end - 1, stretch.closing(name))
   })
+
+  proof if @pages.is_faithful and (old self).has(node) {
+    nodes.node_has_own_pair((old self).parens(), node)
+    prove @tokens() == before.with_item_at(node.end - 1, Token.close(name.bytes))
+    prove @parens() == (old self).parens()
+  }
 }
 
 // Puts a new node between this one and its parent, so that a branch can be grafted onto that edge.
 // Returns the new node.
 pub fn Forest.group(edit self, node: Node, name: Name) -> Node {
+  spec before = (old self).tokens()
+  claim if succeeds and @pages.is_faithful and (old self).has(node) {
+    @holds(wrapped(before, node, Token.open, Token.close(name.bytes)))
+      and @has(result)
+      and result.start == node.start
+  }
+
   @splice((edit whole, edit pages) => {
     whole.insert(edit pages, node.end, stretch.closing(name))
     whole.insert(edit pages, node.start, stretch.opening())
   })
 
-  Node { start: node.start, end: node.end + 2 }
+  parent = Node { start: node.start, end: node.end + 2 }
+  proof if @pages.is_faithful and (old self).has(node) {
+    prove @tokens() == wrapped(before, node, Token.open, Token.close(name.bytes))
+    prove @parens() == wrapped((old self).parens(), node, Paren.open, Paren.close)
+    nodes.wrapping_keeps_balance((old self).parens(), node, parent)
+  }
+
+  parent
 }
 
 // Removes just this node. Its children take its place.
 pub fn Forest.ungroup(edit self, node: Node) {
+  spec before = (old self).tokens()
+  claim if succeeds and @pages.is_faithful and (old self).has(node) {
+    @holds(unwrapped(before, node))
+  }
+
   @splice((edit whole, edit pages) => {
     whole.erase(edit pages, node.end - 1, node.end)
     whole.erase(edit pages, node.start, node.start + 1)
   })
+
+  proof if @pages.is_faithful and (old self).has(node) {
+    prove @tokens() == unwrapped(before, node)
+    prove @parens() == unwrapped((old self).parens(), node)
+    nodes.unwrapping_keeps_balance((old self).parens(), node)
+  }
 }

@@ -11,12 +11,28 @@ import ../pages/pager { PageSize, Pager }
 import ../rope/contents { Run }
 import ../rope/pieces
 import ../rope/rope { Link }
-import ../shape/nodes { Node, Placement }
+import ../shape/nodes { Node, Placement, spliced, unwrapped, wrapped }
 import ../shape/parens { Parens }
-import ../shape/summary { Goal, Paren, Search, Summary }
+import ../shape/summary { Goal, Paren, Search, Summary, balances }
+import ../tokens { Token }
 import ./stretch { Stretch }
 
 pub type Forest { pages: Pager, shape: Link<Parens>? = none, names: Link<Names>? = none }
+  claim every pub method { @pages.follows(old @pages) }
+
+pub spec fn Forest.parens(self) -> [Paren] { rope.symbols_in(@shape) }
+
+// Its parentheses, each closing one with its node's name.
+pub spec fn Forest.tokens(self) -> [Token] { stretch.stored_tokens(@shape, @names) }
+
+// Every summary is true, the parentheses balance, and there's one name for each node.
+pub spec fn Forest.is_intact(self) -> Bool {
+  stretch.are_true(@shape, @names) and balances(@parens())
+}
+
+pub spec fn Forest.has(self, node: Node) -> Bool { @is_intact() and node.is_in(@parens()) }
+
+pub spec fn Forest.holds(self, expected: [Token]) -> Bool { @is_intact() and @tokens() == expected }
 
 pub fn create(folder: Path, page_size: PageSize = 4096) { pager.create(folder, page_size) }
 

@@ -15,6 +15,8 @@ fn Forest.seek(edit self, start: Size, goal: Goal) -> Summary? {
 
 // `behind` is how many of the subtree's parentheses the search has its back to as it starts.
 fn search_below(edit pages: Pager, link: Link<Parens>, behind: Size, edit search: Search) {
+  claim pages.follows(old pages)
+
   is_leftward = search.goal.is_leftward()
   if link.is_leaf() {
     link.run(edit pages).scan(if is_leftward { link.items() - behind } else { behind }, edit search)

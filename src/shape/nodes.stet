@@ -47,25 +47,90 @@ pub proof fn only_cycles_are_refused(
     == (target.descends_from(node) or (target == node and placement is :under))
 }
 
-pub spec fn spliced(forest: [Paren], node: Node, at: Int) -> [Paren] {
+pub spec fn spliced<T: Exact>(forest: [T], node: Node, at: Int) -> [T] {
   require node.start <= node.end <= forest.size, 0 <= at <= forest.size - (node.end - node.start)
 
   rest = forest[..node.start] + forest[node.end..]
   rest[..at] + forest[node.start..node.end] + rest[at..]
 }
 
-// A move that's allowed leaves the parentheses balanced.
-pub proof fn moves_keep_balance(forest: [Paren], node: Node, placement: Placement, target: Node) {
-  require balances(forest), node.is_in(forest), target.is_in(forest)
-  claim if landing(node, placement, target) is some(at) { balances(spliced(forest, node, at)) }
+pub proof fn splices_lose_nothing<T: Exact>(forest: [T], node: Node, at: Int) {
+  require node.start <= node.end <= forest.size, 0 <= at <= forest.size - (node.end - node.start)
+  claim is_permutation(spliced(forest, node, at), forest)
+
+  rest = forest[..node.start] + forest[node.end..]
+  prove identical(forest, forest[..node.start] + forest[node.start..node.end] + forest[node.end..])
+  prove identical(rest, rest[..at] + rest[at..])
+}
+
+// Wherever a node's run goes back in, the parentheses balance and the run is still a node.
+pub proof fn moves_keep_balance(forest: [Paren], node: Node, at: Int, moved: Node) {
+  require balances(forest), node.is_in(forest), 0 <= at <= forest.size - (node.end - node.start)
+  require moved.start == at, moved.end == at + node.end - node.start
+  claim balances(spliced(forest, node, at)) and moved.is_in(spliced(forest, node, at))
 
   cut_keeps_balance(forest, node)
-  if landing(node, placement, target) is some(at) {
-    graft_keeps_balance(forest[..node.start] + forest[node.end..], at, forest[node.start..node.end])
+  rest = forest[..node.start] + forest[node.end..]
+  graft_keeps_balance(rest, at, forest[node.start..node.end])
+  prove every end in moved.start..=moved.end {
+    depth(spliced(forest, node, at)[..end])
+      == depth(rest[..at]) + depth(forest[..end - at + node.start]) - depth(forest[..node.start])
   }
 }
 
-proof fn cut_keeps_balance(forest: [Paren], node: Node) {
+// A node's run starts with its own opening parenthesis, and ends with its closing one.
+pub proof fn node_has_own_pair(forest: [Paren], node: Node) {
+  require node.is_in(forest)
+  claim forest[node.start] is :open and forest[node.end - 1] is :close
+
+  prove depth(forest[..node.start + 1]) > depth(forest[..node.start])
+  prove depth(forest[..node.end - 1]) > depth(forest[..node.start])
+}
+
+pub spec fn wrapped<T: Exact>(forest: [T], node: Node, first: T, last: T) -> [T] {
+  require node.start <= node.end <= forest.size
+
+  forest[..node.start] + [first] + forest[node.start..node.end] + [last] + forest[node.end..]
+}
+
+pub spec fn unwrapped<T: Exact>(forest: [T], node: Node) -> [T] {
+  require node.start + 2 <= node.end <= forest.size
+
+  forest[..node.start] + forest[node.start + 1..node.end - 1] + forest[node.end..]
+}
+
+pub proof fn wrapping_keeps_balance(forest: [Paren], node: Node, parent: Node) {
+  require balances(forest),
+    node.is_in(forest),
+    parent.start == node.start,
+    parent.end == node.end + 2
+
+  spec whole = wrapped(forest, node, Paren.open, Paren.close)
+  claim balances(whole) and parent.is_in(whole)
+
+  prove every end in 0..=node.start { depth(whole[..end]) == depth(forest[..end]) }
+  prove every end in node.start + 1..=node.end + 1 {
+    depth(whole[..end]) == depth(forest[..end - 1]) + 1
+  }
+
+  prove every end in node.end + 2..=whole.size { depth(whole[..end]) == depth(forest[..end - 2]) }
+}
+
+pub proof fn unwrapping_keeps_balance(forest: [Paren], node: Node) {
+  require balances(forest), node.is_in(forest)
+  claim balances(unwrapped(forest, node))
+
+  whole = unwrapped(forest, node)
+  node_has_own_pair(forest, node)
+  prove every end in 0..=node.start { depth(whole[..end]) == depth(forest[..end]) }
+  prove every end in node.start..=node.end - 2 {
+    depth(whole[..end]) == depth(forest[..end + 1]) - 1
+  }
+
+  prove every end in node.end - 2..=whole.size { depth(whole[..end]) == depth(forest[..end + 2]) }
+}
+
+pub proof fn cut_keeps_balance(forest: [Paren], node: Node) {
   require balances(forest), node.is_in(forest)
   claim balances(forest[node.start..node.end])
   claim balances(forest[..node.start] + forest[node.end..])
