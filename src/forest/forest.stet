@@ -13,7 +13,7 @@ import ../rope/pieces
 import ../rope/rope { Link }
 import ../shape/nodes { Node, Placement, spliced, unwrapped, wrapped }
 import ../shape/parens { Parens }
-import ../shape/summary { Goal, Paren, Search, Summary, balances }
+import ../shape/summary { Goal, Paren, Search, Summary, balances, is_unmet_before }
 import ../tokens { Token }
 import ./stretch { Stretch }
 
@@ -28,6 +28,13 @@ pub spec fn Forest.tokens(self) -> [Token] { stretch.stored_tokens(@shape, @name
 // Every summary is true, the parentheses balance, and there's one name for each node.
 pub spec fn Forest.is_intact(self) -> Bool {
   stretch.are_true(@shape, @names) and balances(@parens())
+}
+
+// Nothing has happened to it since `before`, but for reads.
+pub spec fn Forest.is_same_as(self, before: Forest) -> Bool {
+  identical(@shape, before.shape)
+    and identical(@names, before.names)
+    and @pages.follows(before.pages)
 }
 
 pub spec fn Forest.has(self, node: Node) -> Bool { @is_intact() and node.is_in(@parens()) }

@@ -1,21 +1,45 @@
 // Finds nodes by the forest's shape. Each search climbs one path of pages and comes down another.
 part of forest
 
+// The parentheses that a search from `start` would pass, if it never stopped.
+spec fn Forest.route(self, start: Int, goal: Goal) -> [Paren] {
+  require 0 <= start <= @parens().size
+
+  if goal is :rise(_) { @parens()[..start] } else { @parens()[start..] }
+}
+
 // Grows a run from `start` until it meets the goal, and returns its summary. Returns none if the
 // forest ends first.
 fn Forest.seek(edit self, start: Size, goal: Goal) -> Summary? {
-  var search = Search(goal, proof_only([]))
+  claim @is_same_as(old self)
+
+  // So whatever it skipped, the answer wasn't there.
+  claim if succeeds and @pages.is_faithful and @is_intact() and start <= @parens().size {
+    match result {
+      some(found) => found.is_answer(@route(start, goal), goal)
+      none => is_unmet_before(@route(start, goal), goal, @route(start, goal).size + 1)
+    }
+  }
+
+  var search =
+    Search(goal, proof_only(if start <= @parens().size { @route(start, goal) } else { [] }))
   if @shape is some(root) and not search.is_done() {
     behind = if goal.is_leftward() { root.items() - start } else { start }
     search_below(edit @pages, root, behind, edit search)
   }
 
+  proof if search.is_on_track() { summary.search_ends(search) }
   if search.is_done() { search.passed } else { none }
 }
 
 // `behind` is how many of the subtree's parentheses the search has its back to as it starts.
 fn search_below(edit pages: Pager, link: Link<Parens>, behind: Size, edit search: Search) {
-  claim pages.follows(old pages)
+  spec below = link.written.symbols
+  spec is_facing = link.is_true() and (old search).faces_rest(below, behind)
+  claim pages.follows(old pages) and search.resumes(old search)
+  claim if succeeds and pages.is_faithful and is_facing {
+    search.has_crossed(old search, below.size - behind)
+  }
 
   is_leftward = search.goal.is_leftward()
   if link.is_leaf() {
@@ -24,8 +48,28 @@ fn search_below(edit pages: Pager, link: Link<Parens>, behind: Size, edit search
   }
 
   var children = link.children(edit pages), ignored = behind
+  spec stored = children
+  spec opened = pages
   if is_leftward { children.reverse() }
-  for child in children {
+  for done, child in children {
+    spec ahead = children_ahead(stored, done, is_leftward)
+
+    invariant pages.follows(opened) and search.resumes(old search)
+    invariant if pages.is_faithful and is_facing {
+      search.faces_rest(ahead, ignored)
+        and search.distance() >= (old search).distance()
+        and search.distance() + ahead.size - ignored
+          == (old search).distance() + below.size - behind
+    }
+
+    spec before = search
+    spec further = children_ahead(stored, done + 1, is_leftward)
+    proof if pages.is_faithful and is_facing {
+      one_child_less(stored, done, is_leftward)
+      prove child.is_true() and child.written.symbols.size == child.total.opens + child.total.closes
+      summary.faces_in_turn(search, child.written.symbols, further, ignored)
+    }
+
     if ignored >= child.items() {
       ignored -= child.items()
     } else if ignored > 0 or not search.skip(child.total) {
@@ -36,8 +80,34 @@ fn search_below(edit pages: Pager, link: Link<Parens>, behind: Size, edit search
   }
 }
 
+// All that's below the children that a search has yet to come to.
+spec fn children_ahead(children: [Link<Parens>], done: Int, is_leftward: Bool) -> [Paren] {
+  if not 0 <= done <= children.size { return [] }
+  rope.symbols_of(if is_leftward { children[..children.size - done] } else { children[done..] })
+}
+
+proof fn one_child_less(children: [Link<Parens>], done: Int, is_leftward: Bool) {
+  require 0 <= done < children.size
+
+  spec further = children_ahead(children, done + 1, is_leftward)
+  claim children_ahead(children, done, is_leftward)
+    == if is_leftward {
+      further + children[children.size - done - 1].written.symbols
+    } else {
+      children[done].written.symbols + further
+    }
+
+  rope.one_more_link(children, children.size - done - 1)
+  prove identical(children[done..], [children[done]] + children[done + 1..])
+}
+
 // For a goal that a balanced forest is sure to meet.
 fn Forest.reach(edit self, start: Size, goal: Goal) -> Summary {
+  claim @is_same_as(old self)
+  claim if succeeds and @pages.is_faithful and @is_intact() and start <= @parens().size {
+    result.is_answer(@route(start, goal), goal)
+  }
+
   @seek(start, goal) else fail Damaged { problem: "its summaries don't match its parentheses" }
 }
 

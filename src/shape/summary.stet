@@ -199,9 +199,18 @@ pub spec fn leg(route: [Paren], goal: Goal, near: Int, far: Int) -> [Paren] {
 pub spec fn is_unmet_before(route: [Paren], goal: Goal, distance: Int) -> Bool {
   opaque
 
-  require distance <= route.size
+  require distance <= route.size + 1
 
   every shorter in 0..distance { not meets(leg(route, goal, 0, shorter), goal) }
+}
+
+// It's the summary of the shortest run along the route that meets the goal.
+pub spec fn Summary.is_answer(self, route: [Paren], goal: Goal) -> Bool {
+  distance = @opens + @closes
+  distance <= route.size
+    and @describes(leg(route, goal, 0, distance))
+    and meets(leg(route, goal, 0, distance), goal)
+    and is_unmet_before(route, goal, distance)
 }
 
 pub spec fn Search.distance(self) -> Int { @passed.opens + @passed.closes }
@@ -227,7 +236,12 @@ pub spec fn Search.faces(self, run: [Paren]) -> Bool {
 pub spec fn Search.has_arrived(self) -> Bool {
   opaque
 
-  @is_on_track() and meets(leg(@route, @goal, 0, @distance()), @goal)
+  @passed.is_answer(@route, @goal)
+}
+
+// It's on track, and what comes next is this run, apart from `behind` parentheses at its near end.
+pub spec fn Search.faces_rest(self, run: [Paren], behind: Int) -> Bool {
+  0 <= behind <= run.size and @faces(leg(run, @goal, behind, run.size))
 }
 
 // It's on track, and this is a true summary of what comes next.

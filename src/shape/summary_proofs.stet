@@ -53,3 +53,27 @@ proof fn goes_on(search: Search, next: Summary, both: Summary) {
     summaries_join(search.passed, seen, next, unseen, both)
   }
 }
+
+// A search that faces two runs faces the near one, and then the far one once it has crossed that.
+pub proof fn faces_in_turn(search: Search, near: [Paren], far: [Paren], behind: Int) {
+  require search.faces_rest(grown(near, far, search.goal), behind)
+
+  spec beyond = search.distance() + near.size - behind
+  claim if behind >= near.size { search.faces_rest(far, behind - near.size) }
+  claim if behind < near.size {
+    search.faces_rest(near, behind)
+      and beyond + far.size <= search.route.size
+      and leg(search.route, search.goal, beyond, beyond + far.size) == far
+  }
+
+  cases search.goal is :rise(_)
+}
+
+pub proof fn search_ends(search: Search) {
+  require search.is_on_track()
+  claim if search.has_arrived() {
+    search.passed.is_answer(search.route, search.goal)
+  } else {
+    is_unmet_before(search.route, search.goal, search.distance() + 1)
+  }
+}
