@@ -11,9 +11,10 @@ import ../pages/pager { PageSize, Pager }
 import ../rope/contents { Run }
 import ../rope/pieces
 import ../rope/rope { Link }
+import ../shape/answers
 import ../shape/nodes { Node, Placement, spliced, unwrapped, wrapped }
 import ../shape/parens { Parens }
-import ../shape/summary { Goal, Paren, Search, Summary, balances, is_unmet_before }
+import ../shape/summary { Goal, Paren, Search, Summary, balances, depth, is_unmet_before, visits }
 import ../tokens { Token }
 import ./stretch { Stretch }
 

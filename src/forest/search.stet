@@ -114,21 +114,68 @@ fn Forest.reach(edit self, start: Size, goal: Goal) -> Summary {
 fn Forest.summary_before(edit self, position: Size) -> Summary { @reach(0, :length(position)) }
 
 fn Forest.node_starting_at(edit self, start: Size) -> Node {
-  Node { start, end: start + 1 + @reach(start + 1, :fall(1)).size() }
+  claim @is_same_as(old self)
+  claim if succeeds and @pages.is_faithful and @is_intact() and @parens().get(start) == Paren.open {
+    @has(result) and result.start == start
+  }
+
+  rest = @reach(start + 1, :fall(1))
+  proof if @pages.is_faithful and @is_intact() and start < @parens().size {
+    answers.depth_moves_by_one(@parens(), start)
+    answers.fall_ends(@parens(), start + 1, 1, rest)
+  }
+
+  Node { start, end: start + 1 + rest.size() }
 }
 
 // Returns a tree's root. The first tree is number 1.
 pub fn Forest.tree(edit self, number: Int) -> Node? {
+  claim @is_same_as(old self)
+  claim if succeeds and @pages.is_faithful and @is_intact() {
+    match result {
+      some(root) => @has(root)
+        and root.depth_in(@parens()) == 0
+        and visits(@parens()[..root.start], 0) == number - 1
+      none => not 1 <= number <= visits(@parens(), 0)
+    }
+  }
+
   if not 1 <= number <= @tree_count() { return none }
-  start = @reach(0, :siblings(number - 1)).size()
+  earlier_trees = @reach(0, :siblings(number - 1))
+  start = earlier_trees.size()
+  proof if @pages.is_faithful and @is_intact() {
+    answers.trees_end(@parens(), number - 1, earlier_trees)
+    prove start < @parens().size
+    answers.depth_moves_by_one(@parens(), start)
+    prove @parens()[start] is :open
+  }
+
   @node_starting_at(start)
 }
 
 // A subtree's nodes are numbered from 1 as their names are printed, so its root comes last.
 pub fn Forest.numbered(edit self, root: Node, number: Int) -> Node? {
+  claim @is_same_as(old self)
+  claim if succeeds and @pages.is_faithful and @has(root) {
+    match result {
+      some(node) => @has(node)
+        and root.start < node.end
+        and @parens()[root.start..node.end].count_of(:close) == number
+      none => not 1 <= number <= (root.end - root.start) / 2
+    }
+  }
+
   if not 1 <= number <= root.size() { return none }
-  end = root.start + @reach(root.start, :closes(number)).size()
-  Node { start: end - 1 - @reach(end - 1, :rise(1)).size(), end }
+  counted = @reach(root.start, :closes(number))
+  end = root.start + counted.size()
+  rest = @reach(end - 1, :rise(1))
+  proof if @pages.is_faithful and @has(root) {
+    answers.closes_end(@parens(), root.start, number, counted)
+    answers.depth_moves_by_one(@parens(), end - 1)
+    answers.rise_starts(@parens(), end - 1, 1, rest)
+  }
+
+  Node { start: end - 1 - rest.size(), end }
 }
 
 // A root has depth 0.
@@ -146,16 +193,50 @@ pub fn Forest.locate(edit self, node: Node) -> Location {
 
 // Level 0 is the node itself, and level 1 its parent.
 pub fn Forest.ancestor(edit self, node: Node, levels: Size) -> Node? {
-  leftward = try @seek(node.start, :rise(levels))
+  claim @is_same_as(old self)
+  claim if succeeds and @pages.is_faithful and @has(node) {
+    match result {
+      some(above) => @has(above)
+        and above.covers(node)
+        and above.depth_in(@parens()) == node.depth_in(@parens()) - levels
+      none => node.depth_in(@parens()) < levels
+    }
+  }
+
+  leftward = @seek(node.start, :rise(levels)) else {
+    proof if @pages.is_faithful and @has(node) {
+      answers.rise_stays_high(@parens(), node.start, levels, node.start + 1)
+      prove depth(@parens()[..0]) > node.depth_in(@parens()) - levels
+    }
+
+    return none
+  }
+
   rightward = @reach(node.end, :fall(levels))
+  proof if @pages.is_faithful and @has(node) {
+    answers.rise_starts(@parens(), node.start, levels, leftward)
+    answers.fall_ends(@parens(), node.end, levels, rightward)
+  }
+
   Node { start: node.start - leftward.size(), end: node.end + rightward.size() }
 }
 
 // The lowest node that has both in its subtree, or none if they're in different trees.
 pub fn Forest.common_ancestor(edit self, a: Node, b: Node) -> Node? {
+  claim @is_same_as(old self)
+  claim if succeeds and @pages.is_faithful and @has(a) and @has(b) {
+    nodes.is_lowest_over(result, @parens(), a, b)
+  }
+
   (first, second) = if a.start <= b.start { (a, b) } else { (b, a) }
 
   // The way from inside one to inside the other climbs just as far as that ancestor.
   between = @reach(first.start + 1, :length(second.start - first.start))
-  @ancestor(first, -between.lowest)
+  shared = @ancestor(first, -between.lowest)
+  proof if @pages.is_faithful and @has(a) and @has(b) {
+    answers.length_dips(@parens(), first.start + 1, second.start - first.start, between)
+    answers.lowest_dip_meets(@parens(), first, second, -between.lowest, shared)
+  }
+
+  shared
 }

@@ -19,6 +19,28 @@ pub spec fn Node.descends_from(self, other: Node) -> Bool {
   other.start < @start and @end < other.end
 }
 
+// The other is this node, or is below it.
+pub spec fn Node.covers(self, other: Node) -> Bool { @start <= other.start and other.end <= @end }
+
+// A root has depth 0.
+pub spec fn Node.depth_in(self, forest: [Paren]) -> Int {
+  depth(forest[..min(@start, forest.size)])
+}
+
+// `found` is the lowest node that covers both, or none if no node does.
+pub spec fn is_lowest_over(found: Node?, forest: [Paren], a: Node, b: Node) -> Bool {
+  (if found is some(node) {
+    node.is_in(forest) and node.covers(a) and node.covers(b)
+  } else {
+    true
+  })
+    and every other: Node {
+      if other.is_in(forest) and other.covers(a) and other.covers(b) {
+        found is some(node) and other.covers(node)
+      }
+    }
+}
+
 // Where a node goes: as a target's last child, or as its sibling.
 pub type Placement = under | before | after
 
