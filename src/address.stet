@@ -32,6 +32,8 @@ pub Address is Shown, FromText {
 pub fn numbered(tree: Size, number: Size) -> Address { Address { tree, within: :numbered(number) } }
 
 pub fn of_node(edit trees: Forest, node: Node) -> Address {
+  claim trees.is_same_as(old trees)
+
   location = trees.locate(node)
   numbered(location.tree, location.number)
 }
@@ -50,6 +52,9 @@ Unresolved is Shown {
 }
 
 pub fn Address.resolve(self, edit trees: Forest) -> Node {
+  claim trees.is_same_as(old trees)
+  claim if succeeds and trees.is_faithful() and trees.is_intact() { trees.has(result) }
+
   root = trees.tree(@tree) else fail Unresolved.missing(self)
   number = match @within {
     :root => return root

@@ -24,6 +24,8 @@ pub Change is cli.Cli
 
 // Returns a line for the user. It has the node's new address, since changes renumber nodes.
 pub fn Change.apply(self, edit trees: Forest) -> Text {
+  claim if succeeds { trees.is_kept_intact(old trees) }
+
   match self {
     :move(wanted, placement, target) => {
       (node, anchor) = (wanted.resolve(edit trees), target.resolve(edit trees))
@@ -63,8 +65,12 @@ RefusedLine is Shown {
 
 // Makes the change on each line, and returns how many there were. Each sees those before it.
 pub fn apply_lines(edit trees: Forest, script: [u8]) -> Int {
+  claim if succeeds { trees.is_kept_intact(old trees) }
+
   var line = 0, applied = 0
   for text in script.split('\n') {
+    invariant trees.is_kept_intact(old trees)
+
     line += 1
     change = parse_line(text.trim_end(), line) else continue
     _ = change.apply(edit trees) catch failure {

@@ -4,7 +4,8 @@
 // directions stream, and neither needs a stack, however deep a tree is.
 import ./names { Names, is_name }
 import ./shape/parens { Parens }
-import ./shape/summary { Paren }
+import ./shape/summary { Paren, balances, depth }
+import ./tokens { pair_up }
 
 const punctuation = ascii_set("()[],:;' \t\r\n")
 
@@ -47,13 +48,45 @@ pub type Parser {
   length: List<u8> = [],
   line: Int = 1,
   column: Int = 0,
+  pub readonly drained: ProofOnly<List<Paren>> = proof_only([]),
 }
 
-pub fn Parser.new(drops_lengths: Bool = false) -> Parser { Parser { drops_lengths } }
+pub spec fn Parser.parsed(self) -> [Paren] { @drained + @shape.listed() }
+
+// How many nodes are open, apart from the one whose name is being read.
+spec fn Parser.level(self) -> Int {
+  depth(@parsed()) - if @place is :before_node { 0 } else { 1 }
+}
+
+// It has closed no node that it hadn't opened, and holds a name for each closing parenthesis.
+spec fn Parser.has_sound_output(self) -> Bool {
+  never_dips(@parsed()) and pair_up(@shape.listed(), @names.spelling())
+}
+
+spec fn never_dips(run: [Paren]) -> Bool {
+  every end in 0..=run.size { depth(run[..end]) >= 0 }
+}
+
+proof fn one_more_paren(run: [Paren], paren: Paren) {
+  claim never_dips(run + [paren]) == (never_dips(run) and depth(run + [paren]) >= 0)
+}
+
+pub spec fn Parser.is_sound(self) -> Bool { @has_sound_output() and @level() == @depth }
+
+pub fn Parser.new(drops_lengths: Bool = false) -> Parser {
+  claim result.is_sound() and result.parsed() == []
+
+  Parser { drops_lengths }
+}
 
 // The text may be cut into pieces at any byte.
 pub fn Parser.feed(edit self, text: [u8]) {
+  claim @drained == old @drained
+  claim if succeeds and (old self).is_sound() { @is_sound() }
+
   for byte in text {
+    invariant @drained == old @drained and (@is_sound() or not (old self).is_sound())
+
     @column += 1
     @accept(byte) catch mistake { fail BadText { line: @line, column: @column, mistake } }
     if byte == '\n' { (@line, @column) = (@line + 1, 0) }
@@ -62,16 +95,26 @@ pub fn Parser.feed(edit self, text: [u8]) {
 
 // Hands over what has been parsed since the last call.
 pub fn Parser.drain(edit self) -> (Parens, Names) {
+  claim @drained == old @drained + result.0.listed() and @parsed() == @drained
+  claim if (old self).is_sound() {
+    @is_sound() and pair_up(result.0.listed(), result.1.spelling())
+  }
+
+  @drained = proof_only(@parsed())
   (replace(edit @shape, Parens()), replace(edit @names, Names()))
 }
 
 pub fn Parser.finish(self) {
+  claim if succeeds and @is_sound() { balances(@parsed()) }
+
   if @place is not :before_node or @depth > 0 or @comment_depth > 0 {
     fail BadText { line: @line, column: @column + 1, mistake: :unfinished }
   }
 }
 
 inline fn Parser.accept(edit self, byte: u8) {
+  claim if succeeds and (old self).is_sound() { @is_sound() }
+
   if @place is :quoted_name {
     if byte == '\'' { @place = :after_quote } else { @name.push(byte) }
     return
@@ -87,7 +130,7 @@ inline fn Parser.accept(edit self, byte: u8) {
     ' ' | '\t' | '\r' | '\n' => @accept_gap()
     '(' => {
       if @place is not :before_node { fail Mistake.stray_open }
-      @shape.push(:open)
+      @open_node()
       @depth += 1
     }
     ')' => {
@@ -127,16 +170,37 @@ inline fn Parser.accept_label(edit self, byte: u8) {
 // Newick writes no parentheses for a leaf.
 inline fn Parser.open_leaf_if_due(edit self) {
   if @place is :before_node {
-    @shape.push(:open)
+    @open_node()
     @place = :before_name
   }
 }
 
+inline fn Parser.open_node(edit self) {
+  claim @parsed() == (old self).parsed() + [Paren.open]
+  claim if (old self).has_sound_output() { @has_sound_output() }
+
+  proof one_more_paren(@parsed(), :open)
+  @shape.push(:open)
+}
+
 fn Parser.close_node(edit self, next: Place) {
+  claim if succeeds and (old self).has_sound_output() and (old self).level() >= 0 {
+    @has_sound_output() and depth(@parsed()) == (old self).level() and @place == next
+  }
+
   @open_leaf_if_due()
   if @place is :length and @length.trim().to_float() is none { fail Mistake.bad_length }
   name = @name.utf8() else fail Mistake.bad_name
   if not is_name(name) { fail Mistake.bad_name }
+  proof {
+    one_more_paren(@parsed(), :close)
+    names.names_have_no_marks(name)
+    tokens.one_name_pairs(name.bytes)
+    if @has_sound_output() {
+      tokens.pairs_join(@shape.listed(), @names.spelling(), [:close], name.bytes + [0])
+    }
+  }
+
   @names.push(name)
   @shape.push(:close)
   @name.clear()

@@ -15,11 +15,14 @@ import ../shape/answers
 import ../shape/nodes { Node, Placement, spliced, unwrapped, wrapped }
 import ../shape/parens { Parens }
 import ../shape/summary { Goal, Paren, Search, Summary, balances, depth, is_unmet_before, visits }
-import ../tokens { Token }
+import ../tokens { Token, pair_up }
 import ./stretch { Stretch }
 
 pub type Forest { pages: Pager, shape: Link<Parens>? = none, names: Link<Names>? = none }
   claim every pub method { @pages.follows(old @pages) }
+
+// Every page that it has read was as it had been written.
+pub spec fn Forest.is_faithful(self) -> Bool { @pages.is_faithful }
 
 pub spec fn Forest.parens(self) -> [Paren] { rope.symbols_in(@shape) }
 
@@ -36,6 +39,11 @@ pub spec fn Forest.is_same_as(self, before: Forest) -> Bool {
   identical(@shape, before.shape)
     and identical(@names, before.names)
     and @pages.follows(before.pages)
+}
+
+// If it was intact `before`, then it still is, unless a page has read back wrong.
+pub spec fn Forest.is_kept_intact(self, before: Forest) -> Bool {
+  @pages.follows(before.pages) and (@is_intact() or not before.is_intact() or not @is_faithful())
 }
 
 pub spec fn Forest.has(self, node: Node) -> Bool { @is_intact() and node.is_in(@parens()) }
@@ -60,6 +68,7 @@ pub fn change<T: Owned, E>(folder: Path, work: fn(edit Forest) -> T fails E) -> 
   outcome
 }
 
+// The roots' proof-only parts are left empty. See `rope.Written`.
 fn load(take pages: Pager) -> Forest {
   roots = copy pages.roots()
   if roots.is_empty() { return Forest { pages } }
@@ -74,6 +83,8 @@ fn load(take pages: Pager) -> Forest {
 }
 
 fn Forest.commit(edit self) {
+  claim before Pager.commit(_, _) { Forest.is_sound returned true }
+
   // The roots' tallies make this a test of the whole forest that needs no reads.
   if not @is_sound() {
     panic("edits keep the parentheses balanced, with a name for each pair")
@@ -86,6 +97,9 @@ fn Forest.commit(edit self) {
 }
 
 fn Forest.is_sound(self) -> Bool {
+  // So that test never stops a commit of an intact forest.
+  claim if stretch.are_true(@shape, @names) { result == @is_intact() }
+
   @summary().is_balanced() and (@names?.items() else 0) == @node_count()
 }
 

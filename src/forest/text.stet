@@ -5,12 +5,33 @@ const print_buffer_size = 1 << 16
 
 // Adds trees at the forest's end. `next_text` gives the text in pieces, and then none.
 pub fn Forest.import_text<E>(edit self, drops_lengths: Bool, next_text: fn() -> List<u8>? fails E) {
+  // The trees that were there stay as they were.
+  claim if succeeds and @pages.is_faithful and (old self).is_intact() {
+    @is_intact() and (old self).tokens().is_prefix_of(@tokens())
+  }
+
   var shape = pieces.take_apart(edit @pages, @shape).join(edit @pages)
   var labels = pieces.take_apart(edit @pages, @names).join(edit @pages)
   var parser = newick.Parser(drops_lengths)
+  spec var added_names = List<u8>()
+  spec opened = @pages
   while next_text() is some(text) {
+    invariant @pages.is_faithful == opened.is_faithful
+    invariant parser.is_sound()
+      and parser.parsed() == parser.drained
+      and pair_up(parser.drained, added_names)
+    invariant if @pages.is_faithful and (old self).is_intact() {
+      shape.is_true()
+        and shape.symbols() == (old self).parens() + parser.drained
+        and labels.is_true()
+        and labels.symbols() == rope.symbols_in(old @names) + added_names
+    }
+
     parser.feed(text)
+    spec earlier = parser.drained
     (more_shape, more_labels) = parser.drain()
+    proof tokens.pairs_join(earlier, added_names, more_shape.listed(), more_labels.spelling())
+    spec added_names = added_names + more_labels.spelling()
     shape.add_run(edit @pages, more_shape)
     labels.add_run(edit @pages, more_labels)
   }
@@ -18,6 +39,10 @@ pub fn Forest.import_text<E>(edit self, drops_lengths: Bool, next_text: fn() -> 
   parser.finish()
   @shape = shape.finish(edit @pages)
   @names = labels.finish(edit @pages)
+  proof if @pages.is_faithful and (old self).is_intact() {
+    tokens.pairs_join((old self).parens(), rope.symbols_in(old @names), parser.drained, added_names)
+    nodes.graft_keeps_balance((old self).parens(), (old self).parens().size, parser.drained)
+  }
 }
 
 // Visits each parenthesis from `start` to `end`. A closing one comes with its node's name.

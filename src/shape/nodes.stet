@@ -161,7 +161,7 @@ pub proof fn cut_keeps_balance(forest: [Paren], node: Node) {
   prove every end in 0..=rest.size { depth(rest[..end]) >= 0 }
 }
 
-proof fn graft_keeps_balance(stock: [Paren], at: Int, branch: [Paren]) {
+pub proof fn graft_keeps_balance(stock: [Paren], at: Int, branch: [Paren]) {
   require balances(stock), balances(branch), 0 <= at <= stock.size
   claim balances(stock[..at] + branch + stock[at..])
 
