@@ -187,26 +187,56 @@ pub Names is Run {
 // Turns consecutive runs back into whole names.
 pub type Unpacker { bytes: List<u8> = [], at: Size = 0, unnamed_ahead: Size = 0 }
 
-pub fn Unpacker.new() -> Unpacker { Unpacker {} }
+// The spelling of all that it has yet to give.
+pub spec fn Unpacker.rest(self) -> [u8] {
+  ends(@unnamed_ahead) + spelled(@bytes[min(@at, @bytes.size)..])
+}
+
+pub fn Unpacker.new() -> Unpacker {
+  claim result.rest() == []
+
+  Unpacker {}
+}
 
 // Adds the next name to `name`. If the run ends first, it returns false, and should be called again
 // after `refill`.
 pub fn Unpacker.read_into(edit self, edit name: List<u8>) -> Bool {
+  claim if result {
+    name + [0] + @rest() == old name + (old self).rest()
+  } else {
+    name == old name + (old self).rest() and @rest() == []
+  }
+
+  claim name.has(0) == (old name).has(0)
+
   if @unnamed_ahead > 0 {
     @unnamed_ahead -= 1
+    proof ends_join(1, @unnamed_ahead)
     return true
   }
 
   end = @at + @bytes[@at..].find_in_or_end(marks)
+  proof {
+    letters_spell_themselves(@bytes[@at..end])
+    spellings_split(@bytes[@at..], end - @at)
+  }
+
   name.extend(@bytes[@at..end])
   @at = end
   mark = @bytes.get(end) else return false
   @unnamed_ahead = names_ended_by(mark) - 1
+  proof {
+    spellings_split(@bytes[end..], 1)
+    ends_join(1, @unnamed_ahead)
+  }
+
   @at += 1
   true
 }
 
 pub fn Unpacker.refill(edit self, take next: Names) {
+  claim if (old self).rest() == [] { @rest() == next.spelling() }
+
   @bytes = take next.bytes
   @at = 0
 }

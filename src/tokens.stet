@@ -1,6 +1,6 @@
 // What a shape and its names mean together. This is only for claims.
 import ./names { NameCount }
-import ./rope/contents { is_items, item_count }
+import ./rope/contents { after_items, is_items, item_count }
 import ./shape/summary { Paren }
 
 // A parenthesis. A closing one carries its node's name, so the name goes wherever it goes.
@@ -64,6 +64,30 @@ pub proof fn pairs_join(shape: [Paren], spelling: [u8], more_shape: [Paren], mor
   prove item_count<NameCount>(spelling[..size]) == 0
   prove (spelling + more_spelling)[size + 1..] == spelling[size + 1..] + more_spelling
   pairs_join(shape[1..], spelling[size + 1..], more_shape, more_spelling)
+}
+
+// Skipping one name for each closing parenthesis that's skipped leaves the rest paired as they
+// were.
+pub proof fn pairs_resume(shape: [Paren], spelling: [u8], at: Int) {
+  require pair_up(shape, spelling), 0 <= at <= shape.size
+
+  spec rest = after_items<NameCount>(spelling, shape[..at].count_of(:close))
+  claim paired(shape[at..], rest) == paired(shape, spelling)[at..]
+
+  front = spelling[..spelling.size - rest.size]
+  prove shape == shape[..at] + shape[at..] and spelling == front + rest
+  pairs_join(shape[..at], front, shape[at..], rest)
+}
+
+pub proof fn first_pair(shape: [Paren], name: [u8], rest: [u8]) {
+  require shape.size > 0, not name.has(0)
+  claim if shape[0] is :close {
+    paired(shape, name + [0] + rest) == [Token.close(name)] + paired(shape[1..], rest)
+  } else {
+    paired(shape, rest) == [Token.open] + paired(shape[1..], rest)
+  }
+
+  prove first_name_size(name + [0] + rest) == name.size
 }
 
 pub proof fn one_name_pairs(name: [u8]) {

@@ -47,24 +47,95 @@ pub fn Forest.import_text<E>(edit self, drops_lengths: Bool, next_text: fn() -> 
 
 // Visits each parenthesis from `start` to `end`. A closing one comes with its node's name.
 fn Forest.walk<E>(edit self, start: Size, end: Size, visit: fn(Paren, [u8]) fails E) {
-  first_name = @summary_before(start).closes
-  var shape = rope.reader(@shape, start), labels = rope.reader(@names, first_name)
+  spec is_intact = (old self).is_intact() and start <= end <= (old self).parens().size
+  claim @is_same_as(old self)
+
+  earlier = @summary_before(start)
+  var shape = rope.reader(@shape, start), labels = rope.reader(@names, earlier.closes)
   var unpacker = Unpacker(), name = List<u8>(), left = end - start
+  proof if @pages.is_faithful and is_intact {
+    answers.length_dips(@parens(), 0, start, earlier)
+    tokens.pairs_resume(@parens(), rope.symbols_in(@names), start)
+    prove shape.rest() == @parens()[start..]
+  }
+
   while left > 0 {
+    invariant @is_same_as(old self) and left <= end - start
+    invariant if @pages.is_faithful and is_intact {
+      left >= 0
+        and shape.is_true()
+        and labels.is_true()
+        and (left == 0 or shape.rest() == @parens()[end - left..])
+        and @resumes_at(end - left, unpacker.rest() + labels.rest())
+    }
+
     run = shape.next_run(edit @pages) else fail Damaged { problem: "parentheses are missing" }
     count = min(run.size, left)
+    spec opened = @pages
     for at in 0..count {
-      paren = run.at(at)
-      name.clear()
-      while paren is :close and not unpacker.read_into(edit name) {
-        more = labels.next_run(edit @pages) else fail Damaged { problem: "names are missing" }
-        unpacker.refill(more)
+      spec position = end - left + at
+
+      invariant @is_same_as(old self) and @pages.follows(opened)
+      invariant if @pages.is_faithful and is_intact {
+        labels.is_true() and @resumes_at(position, unpacker.rest() + labels.rest())
       }
 
+      paren = run.at(at)
+      name.clear()
+      if paren is :close {
+        read_name(edit @pages, edit labels, edit unpacker, edit name)
+      }
+
+      proof if @pages.is_faithful and is_intact {
+        prove paren == @parens()[position]
+        tokens.first_pair(@parens()[position..], name, unpacker.rest() + labels.rest())
+      }
+
+      expect_token(
+        proof_only(
+          not (@pages.is_faithful and is_intact)
+            or @tokens()[position] == if paren is :open { Token.open } else { Token.close(name) }
+        )
+      )
       visit(paren, name)
     }
 
     left -= count
+  }
+}
+
+// The names in `spelling` are those of the closing parentheses from `position` on.
+spec fn Forest.resumes_at(self, position: Int, spelling: [u8]) -> Bool {
+  0 <= position <= @parens().size
+    and tokens.paired(@parens()[position..], spelling) == @tokens()[position..]
+}
+
+// Makes a claim about the line where it's called.
+inline fn expect_token(is_right: ProofOnly<Bool>) {
+  proved require is_right
+}
+
+inline fn read_name(
+  edit pages: Pager,
+  edit labels: rope.Reader<Names>,
+  edit unpacker: Unpacker,
+  edit name: List<u8>,
+) {
+  proved require name.size == 0
+  spec before = (old unpacker).rest() + (old labels).rest()
+  claim pages.follows(old pages)
+  claim if succeeds and pages.is_faithful and (old labels).is_true() {
+    labels.is_true() and not name.has(0) and before == name + [0] + unpacker.rest() + labels.rest()
+  }
+
+  while not unpacker.read_into(edit name) {
+    invariant pages.follows(old pages) and not name.has(0)
+    invariant if pages.is_faithful and (old labels).is_true() {
+      labels.is_true() and before == name + unpacker.rest() + labels.rest()
+    }
+
+    more = labels.next_run(edit pages) else fail Damaged { problem: "names are missing" }
+    unpacker.refill(more)
   }
 }
 

@@ -41,6 +41,27 @@ pub spec fn is_items<T: Tally>(run: [T.Symbol], items: Int) -> Bool {
   item_count<T>(run) == items and (run.size == 0 or T.ends_item(run[run.size - 1]))
 }
 
+// What's left once the first `items` items are taken away.
+pub spec fn after_items<T: Tally>(run: [T.Symbol], items: Int) -> [T.Symbol] {
+  decreases run.size
+  claim result.size <= run.size and result == run[run.size - result.size..]
+  claim if 0 <= items <= item_count<T>(run) { is_items<T>(run[..run.size - result.size], items) }
+
+  if items <= 0 or run.size == 0 { return run }
+  after_items<T>(run[1..], items - Int(T.ends_item(run[0])))
+}
+
+pub proof fn items_are_taken_from_front<T: Tally>(front: [T.Symbol], back: [T.Symbol], items: Int) {
+  require item_count<T>(front) < items or is_items<T>(front, items)
+  decreases front.size
+  claim after_items<T>(front + back, items) == after_items<T>(back, items - item_count<T>(front))
+
+  if front.size > 0 {
+    prove front == [front[0]] + front[1..] and (front + back)[1..] == front[1..] + back
+    items_are_taken_from_front<T>(front[1..], back, items - Int(T.ends_item(front[0])))
+  }
+}
+
 // Consecutive items, held in memory in their packed form.
 pub trait Run: Owned + Copy {
   type Total: Tally

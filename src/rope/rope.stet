@@ -2,7 +2,7 @@
 // and branch pages hold links, each with a tally of everything below it.
 import cursor
 import ../pages/pager { PageRef, PageSize, Pager, ref_size }
-import ./contents { Run, SymbolOf, Tally }
+import ./contents { Run, SymbolOf, Tally, after_items }
 
 // A leaf has height 0. A whole rope is the link to its root, or none if it's empty.
 pub data Link<R: Run> {
@@ -160,20 +160,68 @@ pub type Reader<R: Run> {
   to_skip: Size,
 }
 
+spec fn Reader.unread<R: Run>(self) -> [SymbolOf<R.Total>] { symbols_of(@ahead.reversed()) }
+
+// All that it has yet to return.
+pub spec fn Reader.rest<R: Run>(self) -> [SymbolOf<R.Total>] {
+  after_items<R.Total>(@unread(), @to_skip)
+}
+
+pub spec fn Reader.is_true<R: Run>(self) -> Bool { are_true(@ahead) }
+
 pub fn reader<R: Run>(root: Link<R>?, start: Size) -> Reader<R> {
+  claim if holds(root, symbols_in(root)) {
+    result.is_true() and result.rest() == after_items<R.Total>(symbols_in(root), start)
+  }
+
   Reader { ahead: if root is some(link) { [link] } else { [] }, to_skip: start }
 }
 
 pub fn Reader.next_run<R: Run>(edit self, edit pages: Pager) -> R? {
-  while @ahead.pop() is some(link) {
+  claim pages.follows(old pages)
+  claim if succeeds and pages.is_faithful and (old self).is_true() {
+    @is_true()
+      and (old self).rest() == match result {
+        some(run) => run.symbols() + @rest()
+        none => []
+      }
+  }
+
+  while not @ahead.is_empty() {
+    invariant pages.follows(old pages)
+    invariant if pages.is_faithful and (old self).is_true() {
+      @is_true() and @rest() == (old self).rest()
+    }
+
+    spec before = self
+    link = @ahead.remove(@ahead.size - 1)
+    prove identical(before.ahead.reversed(), [link] + @ahead.reversed())
+    prove before.unread() == link.written.symbols + @unread()
+    spec is_true = pages.is_faithful and (old self).is_true()
+    prove if is_true { link.is_true() and @is_true() }
+
     // The leaf that ends the last skipped item is read, since the next item may begin in it.
     if link.items() < @to_skip {
+      proof if is_true {
+        contents.items_are_taken_from_front<R.Total>(link.written.symbols, @unread(), @to_skip)
+      }
+
       @to_skip -= link.items()
     } else if link.is_leaf() {
       var run = link.run(edit pages)
-      return if @to_skip == 0 { run } else { run.split_off(replace(edit @to_skip, 0)) }
+      if @to_skip == 0 { return run }
+      wanted = run.split_off(replace(edit @to_skip, 0))
+      proof contents.items_are_taken_from_front<R.Total>(
+        run.symbols(),
+        wanted.symbols() + @unread(),
+        before.to_skip,
+      )
+      return wanted
     } else {
-      @ahead.append(link.children(edit pages).reversed())
+      spec further = @ahead
+      children = link.children(edit pages)
+      @ahead.append(children.reversed())
+      prove identical(@ahead.reversed(), children + further.reversed())
     }
   }
 
