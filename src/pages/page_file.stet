@@ -63,6 +63,11 @@ pub fn open_to_read(folder: Path) -> PageFile {
 }
 
 pub fn open_to_change(folder: Path) -> PageFile {
+  // Recovery touches the pages only once a power cut can't take the journal away.
+  claim before PageFile.checkpoint(_) {
+    any io.sync(path) returned _ { path.bytes == folder.bytes }
+  }
+
   pages = io.open_to_write("{folder}/pages", create: false)
   pages.lock()
   var file = PageFile { folder, pages, journal: committed_journal(folder) }

@@ -89,6 +89,23 @@ test "power cuts at any two steps of recovery lose nothing" {
   expect not io.exists("store/journal")
 }
 
+test "a power cut in recovery from a kill leaves all of a change or none" {
+  create("store", page_of('a'))
+  draft_change().commit()
+
+  // This is what a kill leaves if it comes just before the commit's last sync.
+  io.rename("store/journal", "store/journal.draft")
+  io.rename("store/journal.draft", "store/journal", durable: false)
+
+  has_recovered = finishes_within(each(0..=8), () => _ = open_to_change("store"))
+  Disk.restart(each(0..20))
+  survived = is_changed()
+  expect survived or not has_recovered
+
+  _ = open_to_change("store")
+  expect io.read("store/pages") == if survived { page_of('b').repeat(3) } else { page_of('a') }
+}
+
 test "a journal that a power cut brings back never undoes a later change" {
   create("store", page_of('a'))
   draft_change().commit()
