@@ -104,11 +104,27 @@ pub const count_size = 6
 
 pub fn write_count(count: Int, edit page: List<u8>) {
   require 0 <= count < 1 << (8 * count_size)
+  claim page.size == old page.size + count_size and (old page).is_prefix_of(page)
+  claim little_endian(page[old page.size..]) == count
 
   page.extend(u64(count).le_bytes()[..count_size])
 }
 
 pub fn read_count(edit page: cursor.Cursor) -> Size {
+  claim succeeds == (old page.rest.size >= count_size)
+  claim if succeeds {
+    result == little_endian((old page.rest)[..count_size])
+      and page.rest == (old page.rest)[count_size..]
+  }
+
   low = Int(page.le32())
   low + (Int(page.le16()) << 32)
+}
+
+test "a count of any size reads back" {
+  count = each(0, 255, (1 << 32) - 1, 1 << 32, 0x1234_5678_9abc, (1 << 48) - 1)
+  var page = List<u8>()
+  write_count(count, edit page)
+  var input = cursor.new(page)
+  expect read_count(edit input) == count and input.is_at_end()
 }
