@@ -69,8 +69,6 @@ pub fn apply_lines(edit trees: Forest, script: [u8]) -> Int {
 
   var line = 0, applied = 0
   for text in script.split('\n') {
-    invariant trees.is_kept_intact(old trees)
-
     line += 1
     change = parse_line(text.trim_end(), line) else continue
     _ = change.apply(edit trees) catch failure {

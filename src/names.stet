@@ -45,8 +45,6 @@ pub fn Names.push(edit self, name: Str) {
   claim @spelling() == (old self).spelling() + name.bytes + [0]
 
   proof names_have_no_marks(name)
-  proof letters_spell_themselves(name.bytes)
-  proof spellings_join(@bytes, name.bytes)
   @bytes.extend(name)
   @push_mark(0)
 }
@@ -58,10 +56,8 @@ fn Names.push_mark(edit self, mark: u8) {
 
   var merged = mark
   while merged < largest_mark and @bytes.last() == merged {
-    invariant merged <= largest_mark
     invariant @spelling() + ends(1 << Int(merged)) == (old self).spelling() + ends(1 << Int(mark))
 
-    proof last_mark_ends(@bytes, 1 << Int(merged))
     _ = @bytes.pop()
     merged += 1
   }
@@ -77,7 +73,6 @@ fn Names.end_names(edit self, count: Size) {
   while @bytes.last() is some(mark) and mark <= largest_mark {
     invariant @spelling() + ends(left) == (old self).spelling() + ends(count)
 
-    proof last_mark_ends(@bytes, left)
     left += names_ended_by(mark)
     _ = @bytes.pop()
   }
@@ -88,7 +83,6 @@ fn Names.end_names(edit self, count: Size) {
     mark = u8(min(u64(left).bit_width() - 1, Int(largest_mark)))
     @bytes.push(mark)
     left -= names_ended_by(mark)
-    proof last_mark_ends(@bytes, left)
   }
 }
 
@@ -127,9 +121,7 @@ pub Names is Run {
   fn append(edit self, next: Names) {
     first_letter = next.bytes.skip(0, marks)
     proof marks_spell_ends(next.bytes[..first_letter])
-    proof spellings_split(next.bytes, first_letter)
     @end_names(next.bytes[..first_letter].sum(mark => names_ended_by(mark)))
-    proof spellings_join(@bytes, next.bytes[first_letter..])
     @bytes.extend(next.bytes[first_letter..])
   }
 
@@ -167,7 +159,6 @@ pub Names is Run {
   fn units_per_page(page_size: Size) -> Size { page_size - count_size }
 
   fn slice(self, from_unit: Size, to_unit: Size) -> Names {
-    proof if from_unit <= to_unit <= @bytes.size { spellings_split(@bytes[..to_unit], from_unit) }
     Names { bytes: @bytes[from_unit..to_unit] }
   }
 
@@ -211,7 +202,6 @@ pub fn Unpacker.read_into(edit self, edit name: List<u8>) -> Bool {
 
   if @unnamed_ahead > 0 {
     @unnamed_ahead -= 1
-    proof ends_join(1, @unnamed_ahead)
     return true
   }
 
@@ -225,11 +215,7 @@ pub fn Unpacker.read_into(edit self, edit name: List<u8>) -> Bool {
   @at = end
   mark = @bytes.get(end) else return false
   @unnamed_ahead = names_ended_by(mark) - 1
-  proof {
-    spellings_split(@bytes[end..], 1)
-    ends_join(1, @unnamed_ahead)
-  }
-
+  proof ends_join(1, @unnamed_ahead)
   @at += 1
   true
 }

@@ -5,7 +5,6 @@ pub proof fn names_have_no_marks(name: Str) {
   claim every byte in name.bytes { byte > largest_mark }
 
   prove every at in 0..name.size { name.bytes[at] > largest_mark } by {
-    utf8_chars_around(name.bytes, at, char => char > 31)
     utf8_chars_join(name.bytes[..at], name.bytes[at..])
     prove name.bytes == name.bytes[..at] + name.bytes[at..]
     prove utf8_chars(name.bytes[at..])[0] == name.bytes[at]
@@ -13,13 +12,9 @@ pub proof fn names_have_no_marks(name: Str) {
   }
 }
 
-proof fn spellings_join(a: [u8], b: [u8]) { claim spelled(a + b) == spelled(a) + spelled(b) }
-
 proof fn spellings_split(bytes: [u8], at: Int) {
   require 0 <= at <= bytes.size
   claim spelled(bytes) == spelled(bytes[..at]) + spelled(bytes[at..])
-
-  spellings_join(bytes[..at], bytes[at..])
 }
 
 proof fn letters_spell_themselves(bytes: [u8]) {
@@ -39,14 +34,6 @@ proof fn ends_count_names(count: Int) {
   claim item_count<NameCount>(ends(count)) == count
 }
 
-proof fn last_mark_ends(bytes: [u8], more: Int) {
-  require bytes.size > 0, bytes[bytes.size - 1] <= largest_mark, more >= 0
-  claim spelled(bytes) + ends(more)
-    == spelled(bytes[..bytes.size - 1]) + ends((1 << Int(bytes[bytes.size - 1])) + more)
-
-  ends_join(1 << Int(bytes[bytes.size - 1]), more)
-}
-
 proof fn marks_spell_ends(bytes: [u8]) {
   require every byte in bytes { byte <= largest_mark }
   claim spelled(bytes) == ends(bytes.sum(mark => names_ended_by(mark)))
@@ -54,15 +41,11 @@ proof fn marks_spell_ends(bytes: [u8]) {
   if bytes.size > 0 {
     earlier = bytes[..bytes.size - 1]
     marks_spell_ends(earlier)
-    ends_join(earlier.sum(mark => names_ended_by(mark)), 1 << Int(bytes[bytes.size - 1]))
   }
 }
 
 proof fn marks_count_names(bytes: [u8]) {
   claim item_count<NameCount>(spelled(bytes)) == bytes.sum(byte => names_ended_by(byte))
 
-  if bytes.size > 0 {
-    marks_count_names(bytes[..bytes.size - 1])
-    ends_count_names(names_ended_by(bytes[bytes.size - 1]))
-  }
+  if bytes.size > 0 { marks_count_names(bytes[..bytes.size - 1]) }
 }

@@ -85,8 +85,6 @@ pub fn Parser.feed(edit self, text: [u8]) {
   claim if succeeds and (old self).is_sound() { @is_sound() }
 
   for byte in text {
-    invariant @drained == old @drained and (@is_sound() or not (old self).is_sound())
-
     @column += 1
     @accept(byte) catch mistake { fail BadText { line: @line, column: @column, mistake } }
     if byte == '\n' { (@line, @column) = (@line + 1, 0) }

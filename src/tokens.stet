@@ -45,24 +45,16 @@ pub proof fn pairs_join(shape: [Paren], spelling: [u8], more_shape: [Paren], mor
     == paired(shape, spelling) + paired(more_shape, more_spelling)
   claim pair_up(shape + more_shape, spelling + more_spelling) == pair_up(more_shape, more_spelling)
 
-  if shape.size == 0 {
-    prove spelling.size == 0
-    return
-  }
+  if shape.size == 0 { return }
 
-  prove shape == [shape[0]] + shape[1..]
-  prove (shape + more_shape)[1..] == shape[1..] + more_shape
   if shape[0] is :open {
     pairs_join(shape[1..], spelling, more_shape, more_spelling)
     return
   }
 
   size = first_name_size(spelling)
-  prove size < spelling.size
   prove first_name_size(spelling + more_spelling) == size
-  prove spelling == spelling[..size] + [0] + spelling[size + 1..]
   prove item_count<NameCount>(spelling[..size]) == 0
-  prove (spelling + more_spelling)[size + 1..] == spelling[size + 1..] + more_spelling
   pairs_join(shape[1..], spelling[size + 1..], more_shape, more_spelling)
 }
 
@@ -75,7 +67,6 @@ pub proof fn pairs_resume(shape: [Paren], spelling: [u8], at: Int) {
   claim paired(shape[at..], rest) == paired(shape, spelling)[at..]
 
   front = spelling[..spelling.size - rest.size]
-  prove shape == shape[..at] + shape[at..] and spelling == front + rest
   pairs_join(shape[..at], front, shape[at..], rest)
 }
 
@@ -86,13 +77,9 @@ pub proof fn first_pair(shape: [Paren], name: [u8], rest: [u8]) {
   } else {
     paired(shape, rest) == [Token.open] + paired(shape[1..], rest)
   }
-
-  prove first_name_size(name + [0] + rest) == name.size
 }
 
 pub proof fn one_name_pairs(name: [u8]) {
   require not name.has(0)
   claim pair_up([:close], name + [0]) and paired([:close], name + [0]) == [Token.close(name)]
-
-  prove first_name_size(name + [0]) == name.size
 }

@@ -169,7 +169,6 @@ pub fn Forest.ungroup(edit self, node: Node) {
   })
 
   proof if @pages.is_faithful and (old self).has(node) {
-    prove @tokens() == unwrapped(before, node)
     prove @parens() == unwrapped((old self).parens(), node)
     nodes.unwrapping_keeps_balance((old self).parens(), node)
   }

@@ -121,7 +121,6 @@ fn Forest.node_starting_at(edit self, start: Size) -> Node {
 
   rest = @reach(start + 1, :fall(1))
   proof if @pages.is_faithful and @is_intact() and start < @parens().size {
-    answers.depth_moves_by_one(@parens(), start)
     answers.fall_ends(@parens(), start + 1, 1, rest)
   }
 
@@ -171,7 +170,6 @@ pub fn Forest.numbered(edit self, root: Node, number: Int) -> Node? {
   rest = @reach(end - 1, :rise(1))
   proof if @pages.is_faithful and @has(root) {
     answers.closes_end(@parens(), root.start, number, counted)
-    answers.depth_moves_by_one(@parens(), end - 1)
     answers.rise_starts(@parens(), end - 1, 1, rest)
   }
 
@@ -235,6 +233,8 @@ pub fn Forest.common_ancestor(edit self, a: Node, b: Node) -> Node? {
   shared = @ancestor(first, -between.lowest)
   proof if @pages.is_faithful and @has(a) and @has(b) {
     answers.length_dips(@parens(), first.start + 1, second.start - first.start, between)
+
+    // This is why that ancestor is the lowest.
     answers.lowest_dip_meets(@parens(), first, second, -between.lowest, shared)
   }
 

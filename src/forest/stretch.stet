@@ -61,7 +61,6 @@ pub fn closing(name: Name) -> Stretch {
   var labels = Names()
   labels.push(name)
   proof names.names_have_no_marks(name)
-  proof tokens.one_name_pairs(name.bytes)
   of_paren(:close, labels)
 }
 

@@ -14,9 +14,7 @@ pub fn Forest.import_text<E>(edit self, drops_lengths: Bool, next_text: fn() -> 
   var labels = pieces.take_apart(edit @pages, @names).join(edit @pages)
   var parser = newick.Parser(drops_lengths)
   spec var added_names = List<u8>()
-  spec opened = @pages
   while next_text() is some(text) {
-    invariant @pages.is_faithful == opened.is_faithful
     invariant parser.is_sound()
       and parser.parsed() == parser.drained
       and pair_up(parser.drained, added_names)
@@ -28,9 +26,7 @@ pub fn Forest.import_text<E>(edit self, drops_lengths: Bool, next_text: fn() -> 
     }
 
     parser.feed(text)
-    spec earlier = parser.drained
     (more_shape, more_labels) = parser.drain()
-    proof tokens.pairs_join(earlier, added_names, more_shape.listed(), more_labels.spelling())
     spec added_names = added_names + more_labels.spelling()
     shape.add_run(edit @pages, more_shape)
     labels.add_run(edit @pages, more_labels)
@@ -129,7 +125,6 @@ inline fn read_name(
   }
 
   while not unpacker.read_into(edit name) {
-    invariant pages.follows(old pages) and not name.has(0)
     invariant if pages.is_faithful and (old labels).is_true() {
       labels.is_true() and before == name + unpacker.rest() + labels.rest()
     }

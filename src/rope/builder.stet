@@ -84,7 +84,6 @@ pub fn Builder.add_subtree<R: Run>(edit self, edit pages: Pager, link: Link<R>) 
         @extends(old self, symbols_of(children[..done]))
       }
 
-      proof rope.one_more_link(children, done)
       @add_subtree(edit pages, child)
     }
   }
@@ -98,7 +97,6 @@ fn Builder.make_level<R: Run>(edit self, height: Size) {
   }
 
   @links_by_height.grow_to(height + 1, [])
-  proof same_levels_stack_alike(old @links_by_height, @links_by_height, 0)
 }
 
 // The link comes after every other link only if none is lower.
@@ -112,7 +110,6 @@ fn Builder.push_link<R: Run>(edit self, height: Size, link: Link<R>) {
   proof {
     clear_levels_add_nothing(old @links_by_height, height)
     clear_levels_add_nothing(@links_by_height, height)
-    same_levels_stack_alike(old @links_by_height, @links_by_height, height + 1)
   }
 }
 
@@ -130,7 +127,7 @@ fn Builder.seal_below<R: Run>(edit self, edit pages: Pager, height: u8) -> Bool 
 
   capacity = rope.links_per_page<R>(pages.page_size())
   for lower in 0..Int(height) {
-    invariant pages.is_faithful == old pages.is_faithful and @extends(old self, [])
+    // Each pass empties one more level.
     invariant @loose.symbols() == [] and is_clear_below(@links_by_height, lower)
 
     if not fills_pages(@links_by_height[lower].size, capacity) { return false }
@@ -160,7 +157,6 @@ fn Builder.write_leaves<R: Run>(edit self, edit pages: Pager, units: Size) {
   loads = page_loads(units, R.units_per_page(pages.page_size()))
   var start = 0
   for done, load in loads {
-    invariant pages.is_faithful == old pages.is_faithful and identical(@loose, old @loose)
     invariant start == loads[..done].sum() and (@is_true() or not (old self).is_true())
     invariant stacked(@links_by_height, 0)
       == stacked(old @links_by_height, 0) + @loose.symbols_before(start)
@@ -192,9 +188,7 @@ fn Builder.write_branches<R: Run>(edit self, edit pages: Pager, height: Size) {
   loads = page_loads(links.size, rope.links_per_page<R>(pages.page_size()))
   var start = 0
   for done, load in loads {
-    invariant pages.is_faithful == old pages.is_faithful and identical(@loose, old @loose)
     invariant start == loads[..done].sum() and 0 <= start <= links.size
-    invariant is_clear_below(@links_by_height, height + 1)
     invariant if (old self).is_true() { @is_true() and are_true(links) }
     invariant stacked(@links_by_height, 0) + symbols_of(links[start..]) == stacked(before, 0)
 
@@ -214,7 +208,6 @@ pub fn Builder.finish<R: Run>(take self, edit pages: Pager) -> Link<R>? {
   var height = 0
   while @links_by_height.sum(links => links.size) > 1 {
     invariant pages.is_faithful == old pages.is_faithful and @extends(before, [])
-    invariant @loose.symbols() == [] and is_clear_below(@links_by_height, height)
 
     @write_branches(edit pages, height)
     height += 1

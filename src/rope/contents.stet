@@ -57,7 +57,6 @@ pub proof fn items_are_taken_from_front<T: Tally>(front: [T.Symbol], back: [T.Sy
   claim after_items<T>(front + back, items) == after_items<T>(back, items - item_count<T>(front))
 
   if front.size > 0 {
-    prove front == [front[0]] + front[1..] and (front + back)[1..] == front[1..] + back
     items_are_taken_from_front<T>(front[1..], back, items - Int(T.ends_item(front[0])))
   }
 }

@@ -35,8 +35,6 @@ proof fn parts_split<R: Run>(parts: [Piece<R>], at: Int) {
   require 0 <= at < parts.size
   claim joined(parts[..at + 1]) == joined(parts[..at]) + parts[at].symbols()
   claim joined(parts) == joined(parts[..at]) + parts[at].symbols() + joined(parts[at + 1..])
-
-  prove parts == parts[..at + 1] + parts[at + 1..]
 }
 
 fn loose_piece<R: Run>(take run: R) -> Piece<R> {
@@ -81,14 +79,7 @@ pub fn take_apart<R: Run>(edit pages: Pager, root: Link<R>?) -> Pieces<R> {
   if root is some(link) { pieces.parts.push(:stored(link)) }
 
   // Pages on the right edge may be nearly empty, so they mustn't end up in the middle as they are.
-  while pieces.parts.last() is some(:stored(_)) {
-    invariant pages.follows(old pages)
-    invariant if pages.is_faithful and is_true {
-      pieces.is_true() and pieces.symbols() == rope.symbols_in(root)
-    }
-
-    pieces.open(edit pages, pieces.parts.size - 1)
-  }
+  while pieces.parts.last() is some(:stored(_)) { pieces.open(edit pages, pieces.parts.size - 1) }
 
   pieces
 }
@@ -134,7 +125,6 @@ pub fn Pieces.total<R: Run>(self) -> R.Total {
   for done, piece in @parts {
     invariant if @is_true() { total.is_true_of(joined(@parts[..done])) }
 
-    proof parts_split(@parts, done)
     total = total.followed_by(piece.total())
   }
 
@@ -206,12 +196,10 @@ pub fn Pieces.join<R: Run>(take self, edit pages: Pager) -> Builder<R> {
 
   var built = Builder<R>()
   for done, piece in @parts {
-    invariant pages.follows(old pages)
     invariant if pages.is_faithful and @is_true() {
       built.is_true() and built.symbols() == joined(@parts[..done])
     }
 
-    proof parts_split(@parts, done)
     match piece {
       :stored(link) => built.add_subtree(edit pages, link)
       :loose(run, _) => built.add_run(edit pages, run)

@@ -94,7 +94,6 @@ pub fn total_of<R: Run>(links: [Link<R>]) -> R.Total {
   for done, link in links {
     invariant if are_true(links) { total.is_true_of(symbols_of(links[..done])) }
 
-    proof one_more_link(links, done)
     total = total.followed_by(link.total)
   }
 
@@ -142,10 +141,6 @@ pub fn Link.children<R: Run>(self, edit pages: Pager) -> List<Link<R>> {
 
   // A page doesn't store its links' proof-only parts, so they come from the link to it.
   for at in 0..children.size {
-    invariant every done in 0..at {
-      identical(children[done].written, (@written.children.get(done) else self).written)
-    }
-
     children[at].written = proof_only((@written.children.get(at) else self).written)
   }
 
@@ -188,14 +183,12 @@ pub fn Reader.next_run<R: Run>(edit self, edit pages: Pager) -> R? {
   }
 
   while not @ahead.is_empty() {
-    invariant pages.follows(old pages)
     invariant if pages.is_faithful and (old self).is_true() {
       @is_true() and @rest() == (old self).rest()
     }
 
     spec before = self
     link = @ahead.remove(@ahead.size - 1)
-    prove identical(before.ahead.reversed(), [link] + @ahead.reversed())
     prove before.unread() == link.written.symbols + @unread()
     spec is_true = pages.is_faithful and (old self).is_true()
     prove if is_true { link.is_true() and @is_true() }

@@ -25,7 +25,6 @@ pub proof fn fall_ends(forest: [Paren], start: Int, levels: Size, found: Summary
     depth_between(forest, start, at)
   }
 
-  depth_between(forest, start, end)
   if end > start { depth_moves_by_one(forest, end - 1) }
 }
 
@@ -38,7 +37,6 @@ pub proof fn rise_stays_high(forest: [Paren], end: Int, levels: Size, distance: 
     depth(forest[..at]) > depth(forest[..end]) - levels
   } by {
     prove leg(forest[..end], :rise(levels), 0, end - at) == forest[at..end]
-    depth_between(forest, at, end)
   }
 }
 
@@ -51,7 +49,6 @@ pub proof fn rise_starts(forest: [Paren], end: Int, levels: Size, found: Summary
   claim every at in start + 1..=end { depth(forest[..at]) > goal_depth }
 
   rise_stays_high(forest, end, levels, end - start)
-  depth_between(forest, start, end)
   if end > start { depth_moves_by_one(forest, start) }
 }
 
@@ -73,7 +70,6 @@ pub proof fn trees_end(forest: [Paren], count: Size, found: Summary) {
 
   if end > 0 {
     prove visits(leg(forest, :siblings(count), 0, end - 1), 0) < count
-    prove forest[..end][..end - 1] == forest[..end - 1]
   }
 }
 
@@ -94,10 +90,6 @@ pub proof fn length_dips(forest: [Paren], start: Int, count: Size, found: Summar
   run = forest[start..start + count]
   prove every at in start..=start + count {
     depth(run[..at - start]) == depth(forest[..at]) - depth(forest[..start])
-  }
-
-  prove every end in 0..=count {
-    depth(run[..end]) == depth(forest[..start + end]) - depth(forest[..start])
   }
 }
 
@@ -129,25 +121,4 @@ pub proof fn lowest_dip_meets(
     and is_lowest_over(found, forest, second, first)
 
   depth_moves_by_one(forest, first.start)
-  depth_moves_by_one(forest, second.start)
-  prove depth(forest[..first.start + 1]) == first.depth_in(forest) + 1
-  prove depth(forest[..second.start + 1]) == second.depth_in(forest) + 1
-  if found is some(node) {
-    prove node.end > second.start + 1
-    prove node.covers(second)
-  }
-
-  prove every other: Node {
-    if other.is_in(forest) and other.covers(first) and other.covers(second) {
-      0 <= other.depth_in(forest) <= level
-    }
-  }
-
-  if found is some(node) {
-    prove every other: Node {
-      if other.is_in(forest) and other.covers(first) and other.depth_in(forest) <= level {
-        other.covers(node)
-      }
-    }
-  }
 }

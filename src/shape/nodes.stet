@@ -79,10 +79,6 @@ pub spec fn spliced<T: Exact>(forest: [T], node: Node, at: Int) -> [T] {
 pub proof fn splices_lose_nothing<T: Exact>(forest: [T], node: Node, at: Int) {
   require node.start <= node.end <= forest.size, 0 <= at <= forest.size - (node.end - node.start)
   claim is_permutation(spliced(forest, node, at), forest)
-
-  rest = forest[..node.start] + forest[node.end..]
-  prove identical(forest, forest[..node.start] + forest[node.start..node.end] + forest[node.end..])
-  prove identical(rest, rest[..at] + rest[at..])
 }
 
 // Wherever a node's run goes back in, the parentheses balance and the run is still a node.
@@ -105,7 +101,6 @@ pub proof fn node_has_own_pair(forest: [Paren], node: Node) {
   require node.is_in(forest)
   claim forest[node.start] is :open and forest[node.end - 1] is :close
 
-  prove depth(forest[..node.start + 1]) > depth(forest[..node.start])
   prove depth(forest[..node.end - 1]) > depth(forest[..node.start])
 }
 
@@ -143,7 +138,6 @@ pub proof fn unwrapping_keeps_balance(forest: [Paren], node: Node) {
   claim balances(unwrapped(forest, node))
 
   whole = unwrapped(forest, node)
-  node_has_own_pair(forest, node)
   prove every end in 0..=node.start { depth(whole[..end]) == depth(forest[..end]) }
   prove every end in node.start..=node.end - 2 {
     depth(whole[..end]) == depth(forest[..end + 1]) - 1

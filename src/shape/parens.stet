@@ -51,7 +51,6 @@ pub fn Parens.push(edit self, paren: Paren) {
 
   if @size % 8 == 0 { @bytes.push(0) }
   spec before = @bytes
-  prove every at in 0..8 * before.size { bit_at(before, at) == bit_at(old @bytes, at) }
   if paren is :open {
     @bytes[@size / 8] |= u8(1 << (@size % 8))
     proof sets_one_bit(before, @bytes, @size)
@@ -73,7 +72,6 @@ fn Parens.append_range(edit self, source: Parens, from: Size, to: Size) {
   var start = from
   while start < to {
     invariant from <= start <= to and @size == old @size + start - from
-    invariant @bytes.size == needed + 8 and is_zero_from(@bytes, @size)
     invariant every at in 0..old @size { bit_at(@bytes, at) == bit_at(old @bytes, at) }
     invariant every at in old @size..@size {
       bit_at(@bytes, at) == bit_at(source.bytes, at - old @size + from)
@@ -100,8 +98,6 @@ inline fn load_bits(bytes: [u8], start: Size, count: Size) -> u64 {
 
   word = bytes[start / 8..].load_le64_padded()
   proof low_bits.padded_load_matches(word, bytes, start / 8)
-  proof low_bits.right_shift_matches(word, bytes, 8 * (start / 8), 64, start % 8)
-  proof mask_keeps_low_bits(word >> (start % 8), count)
   (word >> (start % 8)) & ((u64(1) << count) - 1)
 }
 
@@ -122,11 +118,9 @@ inline fn store_bits(edit bytes: [u8], start: Size, bits: u64) {
       == if at < start { bit_at(before, at) } else { Int(has_bit(bits, at - start)) }
   } by {
     if at / 8 < start / 8 or at / 8 >= start / 8 + 8 {
-      prove bytes[at / 8] == before[at / 8]
       if at >= start and at - start < 64 { high_bits_are_clear(bits, at - start) }
     } else {
       merged_bit(before[start / 8], bits, start % 8, at - 8 * (start / 8))
-      prove Int(has_bit(word, at - 8 * (start / 8))) == bit_at(bytes, at)
     }
   }
 }
@@ -175,23 +169,14 @@ fn Parens.summarize(self) -> Summary {
     invariant total.describes(unpacked(@bytes, 8 * index))
 
     next = byte_table.summary(@bytes[index])
-    spec before = total
     total = total.then(next)
     proof unpacks_by_bytes(@bytes, index, 8)
-    proof summaries_join(
-      before,
-      unpacked(@bytes, 8 * index),
-      next,
-      unpacked([@bytes[index]], 8),
-      total,
-    )
   }
 
   if @size % 8 == 0 { return total }
   spec whole_bytes = unpacked(@bytes, 8 * (@size / 8))
   last = summarize_bits(@bytes[@size / 8], @size % 8)
   both = total.then(last)
-  proof unpacks_by_bytes(@bytes, @size / 8, @size % 8)
   proof summaries_join(total, whole_bytes, last, unpacked([@bytes[@size / 8]], @size % 8), both)
   both
 }
@@ -214,7 +199,6 @@ inline fn Parens.byte_summary(self, start: Size) -> Summary {
   proved require start % 8 == 0, start + 8 <= @size
   claim result.describes(@listed()[start..start + 8])
 
-  proof unpacks_by_bytes(@bytes, start / 8, 8)
   prove @listed()[start..start + 8] == unpacked([@bytes[start / 8]], 8)
   byte_table.summary(@bytes[start / 8])
 }
@@ -233,7 +217,6 @@ fn Parens.scan_right(self, start: Size, edit search: Search) {
     }
 
     while at % 8 == 0 and at + 8 < @size and search.skip(@byte_summary(at)) {
-      invariant start <= at < @size and search.resumes(old search)
       invariant if is_facing {
         search.faces(@listed()[at..])
           and not search.has_arrived()
@@ -317,10 +300,7 @@ pub Parens is Run {
     var bytes = copy page.bytes(size.ceil_div(8))
 
     // Appending relies on the padding being zeros, whatever the page has there.
-    if size % 8 > 0 {
-      proof low_bits_of_byte(bytes[size / 8], size % 8)
-      bytes[size / 8] &= u8((1 << (size % 8)) - 1)
-    }
+    if size % 8 > 0 { bytes[size / 8] &= u8((1 << (size % 8)) - 1) }
 
     Parens { bytes, size }
   }

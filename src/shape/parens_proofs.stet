@@ -14,21 +14,6 @@ proof fn sets_one_bit(before: [u8], after: [u8], position: Int) {
   }
 }
 
-proof fn mask_keeps_low_bits(word: u64, count: Int) {
-  require 0 <= count <= bits_per_copy
-  claim every bit in 0..64 {
-    has_bit(word & ((u64(1) << count) - 1), bit) == (bit < count and has_bit(word, bit))
-  }
-}
-
-proof fn low_bits_of_byte(byte: u8, count: Int) {
-  require 0 <= count < 8
-  claim every bit in 0..8 {
-    Int((byte & u8((1 << count) - 1)) >> bit) % 2
-      == if bit < count { Int(byte >> bit) % 2 } else { 0 }
-  }
-}
-
 proof fn high_bits_are_clear(bits: u64, bit: Int) {
   require bits < 1 << bits_per_copy, bits_per_copy <= bit < 64
   claim not has_bit(bits, bit)

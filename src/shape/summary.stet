@@ -316,6 +316,7 @@ pub inline fn Search.skip(edit self, next: Summary) -> Bool {
       }
     }
   } by {
+    // The joined summary is true in either direction, and a true summary decides.
     if @goal is :rise(_) {
       summaries_join(next, unseen, @passed, seen, both)
     } else {

@@ -47,6 +47,8 @@ proof fn goes_on(search: Search, next: Summary, both: Summary) {
   seen = leg(search.route, search.goal, 0, search.distance())
   unseen = leg(search.route, search.goal, search.distance(), far)
   prove leg(search.route, search.goal, 0, far) == grown(seen, unseen, search.goal)
+
+  // A leftward search adds each run at the front.
   if search.goal is :rise(_) {
     summaries_join(next, unseen, search.passed, seen, both)
   } else {
@@ -65,8 +67,6 @@ pub proof fn faces_in_turn(search: Search, near: [Paren], far: [Paren], behind: 
       and beyond + far.size <= search.route.size
       and leg(search.route, search.goal, beyond, beyond + far.size) == far
   }
-
-  cases search.goal is :rise(_)
 }
 
 pub proof fn search_ends(search: Search) {
