@@ -87,13 +87,9 @@ fn Forest.walk<E>(edit self, start: Size, end: Size, visit: fn(Paren, [u8]) fail
         tokens.first_pair(@parens()[position..], name, unpacker.rest() + labels.rest())
       }
 
-      expect_token(
-        proof_only(
-          not (@pages.is_faithful and is_intact)
-            or @tokens()[position] == if paren is :open { Token.open } else { Token.close(name) }
-        )
-      )
-      visit(paren, name)
+      stored: ProofOnly<Token?> =
+        proof_only(if @pages.is_faithful and is_intact { some(@tokens()[position]) } else { none })
+      visit_token(paren, name, stored, visit)
     }
 
     left -= count
@@ -106,9 +102,18 @@ spec fn Forest.resumes_at(self, position: Int, spelling: [u8]) -> Bool {
     and tokens.paired(@parens()[position..], spelling) == @tokens()[position..]
 }
 
-// Makes a claim about the line where it's called.
-inline fn expect_token(is_right: ProofOnly<Bool>) {
-  proved require is_right
+// A walk visits only through here, so it has to prove that it gives what's stored at that position.
+inline fn visit_token<E>(
+  paren: Paren,
+  name: [u8],
+  stored: ProofOnly<Token?>,
+  visit: fn(Paren, [u8]) fails E,
+) {
+  proved require if stored is some(token) {
+    token == if paren is :open { Token.open } else { Token.close(name) }
+  }
+
+  visit(paren, name)
 }
 
 inline fn read_name(
