@@ -59,6 +59,7 @@ The shape and the names are two B+ trees that are indexed by position (ropes), i
 | src/shape | Packed parentheses, depth summaries, and the rule for moves |
 | src/rope | Cutting and joining ropes |
 | src/pages | Checksums, free pages and the journal |
+| src/tokens.stet | What it means, in a claim, for a name to be with its node |
 
 These were measured on a four-core machine, with the file cached. No command took over 25 MB.
 
@@ -72,11 +73,24 @@ These were measured on a four-core machine, with the file cached. No command too
 
 ## What's proved
 
-- The summary made for a leaf page is true of its bits, and joining two true summaries gives a true one.
-- Given true summaries, the test by which searches skip a page passes exactly when the answer isn't there.
-- Given two nodes' true positions, the rule for moves refuses just those that would put a node below itself, and a move into a descendant is refused before anything is cut. Splicing a list of parentheses where that rule says leaves it balanced.
+A forest is *intact* if every summary in its pages is true, its parentheses balance, and it has one name for each node. An empty forest is intact. The first three groups below suppose two things: that the forest was intact when the command opened it, and that each page reads back as it was written. They don't rule out an error or a panic in place of an answer.
+
+**Changes**
+- An import, a change or a batch leaves the forest intact. So the parentheses balance, and the summaries in leaf and branch pages are true.
+- Every name stays with its node. A move, prune, delete, rename, group or ungroup leaves exactly the intended splice of the parentheses, with each closing one still carrying its name. That's proved of the code that cuts and joins pages, down to the packed bits and bytes.
+- A move is refused as a cycle just when it would put a node below itself. A move into a descendant is refused before anything is cut.
+- An import leaves the trees that were there as they were.
+
+**Searches**
+- A search through the pages stops at the nearest place that meets its goal, and says that there's none only if that's so. So no page or byte that it skipped held the answer.
+- Tree N, a tree's Nth node, an ancestor and a nearest common ancestor are the right nodes. An address always gives a whole node.
+
+**Reading**
+- In the walk behind `print`, `find` and `show`, each parenthesis that's visited is the one stored at that position, and a closing one comes with its own node's name.
+
+**Pages and the journal**
 - When contents are shared among pages, the loads add up, none overflows, and all but the last are four fifths of a page or more.
-- A change succeeds only after its journal has been synced, then renamed, and then its folder synced. The copy into the page file ends with a sync, and only then removes the journal.
+- A change succeeds only after its journal has been synced, then renamed, and then its folder synced. Recovery syncs that folder before it copies anything. The copy into the page file ends with a sync, and only then removes the journal.
 
 ## What's checked as it runs
 
@@ -85,7 +99,9 @@ These were measured on a four-core machine, with the file cached. No command too
 
 ## What's only tested
 
-- That searches walk the pages correctly, that cutting and joining pages makes the intended splice, and so that every name stays with its node. These are compared with a plain forest of linked nodes.
-- That a change is whole or absent after a kill, a power cut or a failing disk. That's simulated at each file operation, and tried with real kills.
+- What the proofs suppose: that pages and roots read back as they were written. That takes in their encoding, the cache, and that no page leaks or is given out twice.
+- That a change is whole or absent after a kill, a power cut or a failing disk, so that the next command opens an intact forest. That's simulated at each file operation, also in a change that reuses the stored free list, and with more cuts during recovery. It's tried with real kills too.
 - That commands which run at once act as if they took turns.
-- That text prints back as it was read, that no page leaks, and that pages stay four fifths full, which holds a large shape to about 2.5 bits per node at worst.
+- That Newick text is parsed to the right trees and names, and that all of it is printed back as it was read.
+- That a command passes the engine the nodes that its addresses mean, that `find` and `3/NAME` pick the right nodes out of the walk, and that the addresses and depths which are printed are right.
+- That pages stay four fifths full, which holds a large shape to about 2.5 bits per node at worst. That's checked after each kind of edit, and measured after thousands of moves, deletes, groups and ungroups. It doesn't count freed pages, which stay in the file.

@@ -70,6 +70,8 @@ pub fn change<T: Owned, E>(folder: Path, work: fn(edit Forest) -> T fails E) -> 
 
 // The roots' proof-only parts are left empty. See `rope.Written`.
 fn load(take pages: Pager) -> Forest {
+  claim if pages.roots().is_empty() { succeeds and result.holds([]) }
+
   roots = copy pages.roots()
   if roots.is_empty() { return Forest { pages } }
 
