@@ -42,6 +42,11 @@ expect_text out 'renamed 8193:1'
 expect_exit 2 "$PROGRAM" store change rename 1 "$(printf 'F\344eag')"
 expect_text err 'has to be UTF-8'
 
+# A change that was made succeeds even if it can't say so, or a script would make it again.
+expect_exit 0 sh -c '"$0" store change rename 1 Oceanic > /dev/full' "$PROGRAM"
+expect_text err 'the change is saved'
+expect_exit 0 "$PROGRAM" store show 1/Oceanic
+
 expect_exit 3 "$PROGRAM" missing print
 expect_text err 'no such file or folder'
 
