@@ -57,6 +57,11 @@ fn Store.ask<E>(self, work: fn(edit Forest) -> Text fails E) {
 
 // Prints what `work` returns, once its change has been committed.
 fn Store.change<E>(self, work: fn(edit Forest) -> Text fails E) {
+  // To report a failure after the commit would invite making the change twice. Buffered output that
+  // gets lost sets the exit code too.
+  claim if forest.change returned _ { succeeds }
+  claim Console.print never called and io.with_stdout never called
+
   confirmation = forest.change(@folder, (edit trees) => {
     outcome = work(edit trees)
     @report_reads(trees)
