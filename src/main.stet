@@ -68,7 +68,9 @@ fn Store.change<E>(self, work: fn(edit Forest) -> Text fails E) {
     outcome
   })
 
-  Console.print(confirmation)
+  io.write_stdout("{confirmation}\n") catch e {
+    Log.line("warning: the change is saved, but its confirmation was lost: {e}")
+  }
 }
 
 fn Store.report_reads(self, trees: Forest) {
