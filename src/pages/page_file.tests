@@ -162,6 +162,16 @@ test "a journal that's cut short is reported, and never ignored" {
   expect open_to_change("store") fails Damaged { .. }
 }
 
+test "a garbled page in a journal isn't copied over a good one" {
+  create("store", page_of('a'))
+  draft_change().commit()
+  var journal = io.read("store/journal")
+  journal[5000] ^= 1
+  io.save("store/journal", journal)
+  expect open_to_change("store") fails Damaged { .. }
+  expect io.read("store/pages") == page_of('a')
+}
+
 test "a new store never replaces an old one, or inherits its journal" {
   create("store", page_of('a'))
   expect create("store", page_of('c')) fails io.Error { reason: :exists, .. }
