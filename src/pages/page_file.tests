@@ -172,6 +172,23 @@ test "a garbled page in a journal isn't copied over a good one" {
   expect io.read("store/pages") == page_of('a')
 }
 
+test "recovery changes no file if any byte of its journal is damaged" (
+  from_end: u16,
+  bit: u8,
+  was_copied: Bool,
+) {
+  create("store", page_of('a'))
+  draft_change().commit()
+  var journal = io.read("store/journal")
+  if was_copied { _ = open_to_change("store") }  // A power cut can still bring the journal back.
+  pages = io.read("store/pages")
+
+  journal[journal.size - 1 - Int(from_end) % journal.size] ^= u8(1) << (bit % 8)
+  io.save("store/journal", journal)
+  expect open_to_change("store") fails Damaged { .. }
+  expect io.read("store/pages") == pages and io.read("store/journal") == journal
+}
+
 test "a new store never replaces an old one, or inherits its journal" {
   create("store", page_of('a'))
   expect create("store", page_of('c')) fails io.Error { reason: :exists, .. }
