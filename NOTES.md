@@ -24,5 +24,6 @@
 - A batch's lines are quoted as in a shell, and `#` starts a comment. Each line sees the numbering that the lines before it left. If one is refused, none is made.
 - Readers share a store, and a change waits until it has the store alone. `print` holds the store until its output has been read, so a loop that reads a long print mustn't change that store as it goes. `add` and `batch` read a pipe to its end first, so they can be fed by `print`.
 - If a committed change can't be copied out of the journal, as on a full disk, the command warns and succeeds. Readers see the change, and the next writer finishes the copy. So a backup has to take the whole folder.
+- A damaged journal is reported and never copied, so it stops all changes. Moving it aside loses at most its one change if `check` then passes.
 - If a change is committed but its confirmation can't be printed, the command warns and succeeds.
 - Freed pages are reused, but the file never shrinks. Page numbers have 32 bits, so a store holds up to 16 TiB.

@@ -96,6 +96,7 @@ A forest is *intact* if every summary in its pages is true, its parentheses bala
 
 - Before each commit, the roots' summaries have to show balanced parentheses and one name for each node.
 - Each page that's read has to match the checksum in the link to it.
+- Recovery copies nothing until every page in the journal has matched its checksum.
 
 ## What's only tested
 

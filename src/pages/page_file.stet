@@ -31,6 +31,7 @@ data Index {
   old_file_size: Size,
   page_size: u16,
   numbers: List<PageNumber>,  // In the order that the journal has them.
+  checksums: List<u32> = [],  // In the same order. A journal from an earlier version has none.
 }
 
 Index is Bytes { is_saved = true }
@@ -42,6 +43,7 @@ type Journal {
   old_file_size: Size,
   page_size: u16,
   offsets: Map<PageNumber, Size> = Map(),
+  checksums: List<u32> = [],
 }
 
 // It holds the store's lock until it's dropped. Readers share that, and a writer has it alone.
@@ -71,7 +73,8 @@ pub fn open_to_change(folder: Path) -> PageFile {
   pages = io.open_to_write("{folder}/pages", create: false)
   pages.lock()
   var file = PageFile { folder, pages, journal: committed_journal(folder) }
-  if file.journal is not none {
+  if file.journal is some(journal) {
+    journal.verify_pages()
     io.sync(folder)  // Its writer may have been killed before the rename was durable.
     file.checkpoint()
   }
@@ -82,7 +85,13 @@ pub fn open_to_change(folder: Path) -> PageFile {
 fn committed_journal(folder: Path) -> Journal? {
   file = io.open("{folder}/journal") catch io.Error { reason: :missing, .. } { return none }
   index = read_index(file) else fail Damaged { problem: "its journal can't be read" }
-  var journal = Journal { file, old_file_size: index.old_file_size, page_size: index.page_size }
+  var journal = Journal {
+    file,
+    old_file_size: index.old_file_size,
+    page_size: index.page_size,
+    checksums: index.checksums,
+  }
+
   for slot, number in index.numbers { journal.offsets[number] = slot * index.page_size }
   journal
 }
@@ -94,6 +103,16 @@ fn read_index(file: io.File) -> Index? {
   encoded = try file.read_exact(try Size.of(end - size), size)
   if crc.crc32c(0, encoded) != trailer.load_le32(8) { return none }
   bytes.try_decode<Index>(encoded)
+}
+
+// The pages that it's about to replace may be the only good ones left.
+fn Journal.verify_pages(self) {
+  for slot, checksum in @checksums {
+    page = @file.read_exact(slot * @page_size, @page_size)
+    if page.map(contents => crc.crc32c(0, contents)) != checksum {
+      fail Damaged { problem: "a page in its journal has the wrong checksum" }
+    }
+  }
 }
 
 // Returns a page's newest contents. Page 0 may be read with any size up to the real one.
@@ -120,6 +139,8 @@ pub fn PageFile.write(edit self, number: PageNumber, page: [u8]) {
   next_offset = journal.offsets.size * journal.page_size
   offset = journal.offsets.get_or_insert(number, next_offset)
   journal.file.write_at(offset, page)
+  journal.checksums.grow_to(journal.offsets.size, 0)
+  journal.checksums[offset / journal.page_size] = crc.crc32c(0, page)
 }
 
 pub fn PageFile.discard_draft(self) { io.remove("{@folder}/journal.draft", durable: false) }
@@ -142,6 +163,7 @@ pub fn PageFile.commit(self) {
     old_file_size: journal.old_file_size,
     page_size: journal.page_size,
     numbers: journal.offsets.keys(),
+    checksums: journal.checksums,
   }
 
   encoded = bytes.encode(index)

@@ -189,6 +189,19 @@ test "recovery changes no file if any byte of its journal is damaged" (
   expect io.read("store/pages") == pages and io.read("store/journal") == journal
 }
 
+data EarlierIndex { old_file_size: Size, page_size: u16, numbers: List<PageNumber> }
+
+EarlierIndex is Bytes
+
+test "a journal from before pages had checksums is still recovered" {
+  create("store", page_of('a'))
+  index = bytes.encode(EarlierIndex { old_file_size: size, page_size: size, numbers: [0] })
+  trailer = concat([u64(index.size).le_bytes(), crc.crc32c(0, index).le_bytes()])
+  io.save("store/journal", concat([page_of('b'), index, trailer]))
+  _ = open_to_change("store")
+  expect io.read("store/pages") == page_of('b')
+}
+
 test "a new store never replaces an old one, or inherits its journal" {
   create("store", page_of('a'))
   expect create("store", page_of('c')) fails io.Error { reason: :exists, .. }
