@@ -59,6 +59,14 @@ test "an import with a mistake adds none of its trees" {
   expect stored_text() == "(a,b);\n" and io.list_names("store") == ["pages"]
 }
 
+test "a commit that fills the disk gives the space back" {
+  new_store("(a,b);")
+  io.sync("store")                           // The last journal's space comes back only now.
+  Disk.free_bytes = 3 * pager.min_page_size  // That holds the journal's pages, but not its index.
+  expect add_trees("(c,d);") fails io.Error { reason: :full, .. }
+  expect stored_text() == "(a,b);\n" and io.list_names("store") == ["pages"]
+}
+
 test "a tree may be far deeper than any stack" {
   text = "(".repeat(100_000) + "Rapanui" + ")".repeat(100_000) + ";\n"
   new_store(text)
