@@ -284,11 +284,13 @@ fn expect_old_or_new(
 ) {
   step = each(0..=last_step)
   Disk.garbles_torn_writes = true
-  if each(true, false) { Disk.power_loss_after = step } else { Disk.failing_changes = [step] }
+  loses_power = each(true, false)
+  if loses_power { Disk.power_loss_after = step } else { Disk.failing_changes = [step] }
   var allowed: List<Text> = [after]
   work() catch failure {
     expect failure is io.Error(_) | page_file.Unconfirmed(_)
     allowed = if failure is io.Error(_) { [before] } else { [before, after] }
+    expect loses_power or not io.exists("store/journal.draft")
   }
 
   if step == last_step {
