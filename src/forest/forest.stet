@@ -59,13 +59,14 @@ pub fn change<T: Owned, E>(folder: Path, work: fn(edit Forest) -> T fails E) -> 
   claim if succeeds { Pager.commit returned _ }
 
   var forest = load(pager.begin_change(folder))
-  outcome = work(edit forest) catch failure {
+  {
+    outcome = work(edit forest)
+    forest.commit()
+    outcome
+  } catch failure {
     forest.pages.abandon()
     fail failure
   }
-
-  forest.commit()
-  outcome
 }
 
 // The roots' proof-only parts are left empty. See `rope.Written`.

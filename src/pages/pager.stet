@@ -204,4 +204,7 @@ pub fn Pager.commit(edit self, roots: [u8]) {
   }
 }
 
-pub fn Pager.abandon(self) { @file.discard_draft() }
+// A failure here would hide the one that ended the change, and the next change tries again.
+pub fn Pager.abandon(self) {
+  @file.discard_draft() catch _ {}
+}
