@@ -38,6 +38,14 @@ test "trees are added and printed back" with scenarios {
   })
 }
 
+test "a name that starts like a byte order mark is copied whole" with scenarios {
+  with_store(() => {
+    _ = output_of("add -", "'\u{feff}Lau';")
+    _ = output_of("add -", output_of("print 3"))
+    expect output_of("find \u{feff}Lau") == "3:1\n4:1\n"
+  })
+}
+
 test "a node is found by its name or its number" with scenarios {
   with_store(() => {
     expect output_of("print 2") == malaita
