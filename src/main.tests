@@ -46,6 +46,25 @@ test "a name that starts like a byte order mark is copied whole" with scenarios 
   })
 }
 
+// ASCII's punctuation, and characters that text handling is apt to drop or replace.
+const odd_chars =
+  " !\"#$%&'()*+,-./:;<=>?@[\\]^_`\{|}~\u{a0}\u{301}\u{2028}\u{feff}\u{fffd}\u{10fe80}\u{10ffff}"
+
+fn odd_names() -> List<Text> {
+  odd_chars.char_list().flat_map(odd => ["{odd}", "{odd}a", "a{odd}", "a{odd}{odd}b"].list())
+}
+
+test "any name survives being printed and added again" with scenarios {
+  with_store(
+    () => for name in odd_names() {
+      _ = output_of("add -", "'{name.replace("'", "''")}';")
+      _ = output_of("add -", output_of("print 3"))
+      expect output_of("show 4") == "node: 4:1\nname: {name}\ndepth: 0\nnodes: 1\n"
+      _ = output_of("batch -", "delete 4\ndelete 3")
+    }
+  )
+}
+
 test "a node is found by its name or its number" with scenarios {
   with_store(() => {
     expect output_of("print 2") == malaita
