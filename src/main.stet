@@ -7,6 +7,7 @@ import ./address { Address }
 import ./changes { Change }
 import ./forest/forest { Forest }
 import ./names { Name }
+import ./newick { byte_order_mark }
 import ./pages/page_file { Damaged, Unconfirmed }
 import ./reports
 
@@ -87,8 +88,6 @@ fn open_whole(path: Path?, store: Path) -> io.Reader {
   while input.next() is some(chunk) { spool.add(chunk) }
   spool.into_reader()
 }
-
-const byte_order_mark = "\u{feff}"
 
 fn add_trees(store: Store, path: Path?, options: AddOptions) {
   var input = open_whole(path, store.folder)

@@ -9,6 +9,9 @@ import ./tokens { pair_up }
 
 const punctuation = ascii_set("()[],:;' \t\r\n")
 
+// It's dropped from the start of a file, so a name that starts with one has to be quoted.
+pub const byte_order_mark = "\u{feff}"
+
 pub table Mistake | message: Str {
   stray_open      | "a `(` has to start a node"
   stray_close     | "a `)` has no `(`"
@@ -222,7 +225,7 @@ pub fn Printer.open_node(edit self) {
 
 pub fn Printer.close_node(edit self, name: [u8]) {
   if @previous is :close { @output.push(')') }
-  if name.find_in(punctuation) is none {
+  if name.find_in(punctuation) is none and not name.starts_with(byte_order_mark) {
     @output.extend(name)
   } else {
     @output.extend(concat(["'", name.replace("'", "''"), "'"]))
