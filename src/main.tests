@@ -65,6 +65,13 @@ test "any name survives being printed and added again" with scenarios {
   )
 }
 
+test "a name in the last private-use plane can be typed" with scenarios {
+  with_store(() => {
+    _ = output_of("batch -", "rename 2/Lau \u{10fe80}")
+    expect output_of("print 2:3") == "\u{10fe80};\n"
+  })
+}
+
 test "a node is found by its name or its number" with scenarios {
   with_store(() => {
     expect output_of("print 2") == malaita

@@ -42,6 +42,15 @@ expect_text out 'renamed 8193:1'
 expect_exit 2 "$PROGRAM" store change rename 1 "$(printf 'F\344eag')"
 expect_text err 'has to be UTF-8'
 
+# The runtime passes on a stray byte 0x80 as U+10FE80, which is also a character that names may have.
+private_use=$(printf '\364\217\272\200')
+echo "($private_use,Lau);" > private
+expect_exit 0 "$PROGRAM" odd init
+expect_exit 0 "$PROGRAM" odd add private
+expect_exit 2 "$PROGRAM" odd change delete "1/$(printf '\200')"
+expect_exit 0 "$PROGRAM" odd find "$private_use"
+expect_text out 1:1
+
 # A change that was made succeeds even if it can't say so, or a script would make it again.
 expect_exit 0 sh -c '"$0" store change rename 1 Oceanic > /dev/full' "$PROGRAM"
 expect_text err 'the change is saved'
