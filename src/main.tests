@@ -3,6 +3,7 @@ import server/scenarios {
   CommandResult, check_all_or_nothing, check_concurrent, read_file_bytes, run_command,
   start_command, write_file,
 }
+import shlex
 
 const polynesian = "((Samoan,(Māori,Hawaiʻi)Eastern)Nuclear,(Tongan,Niuean)Tongic)Polynesian;\n"
 const malaita = "('''Are''are','Sa''a',(Lau,Kwaio))Malaita;\n"
@@ -70,6 +71,19 @@ test "a name in the last private-use plane can be typed" with scenarios {
     _ = output_of("batch -", "rename 2/Lau \u{10fe80}")
     expect output_of("print 2:3") == "\u{10fe80};\n"
   })
+}
+
+test "any name can be set, found and addressed, as an argument or in a batch" with scenarios {
+  with_store(
+    () => for name in odd_names() {
+      quoted = shlex.quote(name)
+      _ = output_of("change rename 2:3 -- {quoted}")
+      expect output_of("find -- {quoted}") == "2:3\n"
+      _ = output_of("batch -", "group 2/{quoted} -- {quoted}\ndelete 2:3")
+      expect output_of("show 2/{quoted}")
+        == "node: 2:3\nname: {name}\nparent: 2:5\ndepth: 2\nnodes: 1\n"
+    }
+  )
 }
 
 test "a node is found by its name or its number" with scenarios {
