@@ -2,10 +2,11 @@
 // `3:17` is its 17th node.
 import ./forest/forest { Forest }
 import ./shape/nodes { Node }
+import ./typed_name { TypedName }
 
 pub data Address { tree: Size, within: Within }
 
-pub type Within = root | named(Text) | numbered(Size)
+pub type Within = root | named(TypedName) | numbered(Size)
 
 fn parse_number(digits: Str) -> Size? { Size.of(try digits.to_u64()) }
 
@@ -20,7 +21,7 @@ pub Address is Shown, FromText {
 
   fn read(text: Str) -> Address? {
     if text.cut('/') is (tree, some(name)) and not name.is_empty() {
-      Address { tree: try parse_number(tree), within: :named(name) }
+      Address { tree: try parse_number(tree), within: :named(try TypedName.read(name)) }
     } else if text.cut(':') is (tree, some(number)) {
       Address { tree: try parse_number(tree), within: :numbered(try parse_number(number)) }
     } else {
@@ -59,8 +60,8 @@ pub fn Address.resolve(self, edit trees: Forest) -> Node {
   number = match @within {
     :root => return root
     :numbered(given) => Int(given)
-    :named(name) => {
-      found = trees.numbers_named(root, name)
+    :named(typed) => {
+      found = trees.numbers_named(root, typed.name)
       first = found.first() else fail Unresolved.missing(self)
       if found.size > 1 {
         fail Unresolved.ambiguous(self, found.size, numbered(@tree, first))

@@ -2,15 +2,11 @@
 import cli
 import io
 import shlex
-import system
 import ./address { Address }
 import ./forest/forest { Forest }
-import ./names { Name }
 import ./pages/page_file { Damaged }
 import ./shape/nodes { Placement }
-
-// An argument's bytes that aren't UTF-8 arrive as stand-in characters, which mustn't be stored.
-pub type TypedName = Name where system.raw_name_bytes(it) == it.bytes, "has to be UTF-8"
+import ./typed_name { TypedName }
 
 pub type Change =
   | move(node: Address, placement: Placement, target: Address)  // put it under, before or after
@@ -41,13 +37,13 @@ pub fn Change.apply(self, edit trees: Forest) -> Text {
       trees.delete(node)
       "deleted {node.size().with_noun("node", "nodes")}"
     }
-    :rename(wanted, name) => {
+    :rename(wanted, typed) => {
       node = wanted.resolve(edit trees)
-      trees.rename(node, name)
+      trees.rename(node, typed.name)
       "renamed {address.of_node(edit trees, node)}"
     }
-    :group(wanted, name) => {
-      parent = trees.group(wanted.resolve(edit trees), name else "")
+    :group(wanted, typed) => {
+      parent = trees.group(wanted.resolve(edit trees), typed?.name else "")
       "grouped under {address.of_node(edit trees, parent)}"
     }
     :ungroup(wanted) => {
@@ -88,7 +84,8 @@ fn parse_line(bytes: [u8], line: Int) -> Change? {
   words = shlex.split(text, skip_comments: true)
     else fail RefusedLine { line, reason: "a quote is left open" }
   if words.is_empty() { return none }
-  cli.parse<Change>("change", words.map(word => word[..])) catch e {
+  arguments = words.map(word => typed_name.as_argument(word))
+  cli.parse<Change>("change", arguments.map(argument => argument[..])) catch e {
     fail RefusedLine { line, reason: "{e}" }
   }
 }

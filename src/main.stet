@@ -6,10 +6,10 @@ import system
 import ./address { Address }
 import ./changes { Change }
 import ./forest/forest { Forest }
-import ./names { Name }
 import ./newick { byte_order_mark }
 import ./pages/page_file { Damaged, Unconfirmed }
 import ./reports
+import ./typed_name { TypedName }
 
 // Stores family trees as packed parentheses, in the folder STORE. A NODE is a tree's root, as in 3,
 // a name in that tree, as in 3/Samoan, or a node's number there, as in 3:17.
@@ -32,7 +32,7 @@ type Command =
   | batch(file: cli.FileOrDash)              // make a change for each line, all or none
   | check                                    // verify every page, and print the store's sizes
 
-type SoughtName = Name where not it.is_empty(), "can't be empty"
+type SoughtName = TypedName where not it.name.is_empty(), "can't be empty"
 
 data AddOptions {
   drop_lengths: Bool,  // accept branch lengths, and leave them out
@@ -120,7 +120,7 @@ fn run(options: Options) {
     :init => forest.create(store.folder)
     :add(file, add) => add_trees(store, file.path(), add)
     :print(node) => store.read((edit trees) => reports.print(edit trees, node))
-    :find(name) => store.ask((edit trees) => reports.find(edit trees, name))
+    :find(typed) => store.ask((edit trees) => reports.find(edit trees, typed.name))
     :show(node) => store.ask((edit trees) => reports.show(edit trees, node))
     :ancestor(a, b) => store.ask((edit trees) => reports.ancestor(edit trees, a, b))
     :change(change) => store.change((edit trees) => change.apply(edit trees))

@@ -19,7 +19,8 @@ fn with_store(scene: fn()) {
 }
 
 fn output_of(command: Str, input: Str = "") -> Text {
-  outcome = run_command("s {command}", input)
+  // The simulated machine takes arguments in the form that the real one gives them to main.
+  outcome = run_command(system.decode_file_name("s {command}"), input)
   expect outcome == CommandResult { stdout: outcome.stdout }
   outcome.stdout
 }
