@@ -186,6 +186,13 @@ test "a batch makes its changes in order" with scenarios {
   })
 }
 
+test "a batch's line may end with an escaped space" with scenarios {
+  with_store(() => {
+    _ = output_of("batch -", "rename 2/Lau Lau\\ \n")
+    expect output_of("print 2:3") == "'Lau ';\n"
+  })
+}
+
 test "one refused line undoes its whole batch" with scenarios {
   (line, reason) = each(
     ("move 1 under 1/Samoan", "a node can't move into its own subtree"),
