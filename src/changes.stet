@@ -66,7 +66,7 @@ pub fn apply_lines(edit trees: Forest, script: [u8]) -> Int {
   var line = 0, applied = 0
   for text in script.split('\n') {
     line += 1
-    change = parse_line(text.trim_end(), line) else continue
+    change = parse_line(text.strip_suffix("\r") else text, line) else continue
     _ = change.apply(edit trees) catch failure {
       if failure is io.Error(_) | Damaged(_) { fail failure }
       fail RefusedLine { line, reason: "{failure}" }
