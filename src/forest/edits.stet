@@ -41,22 +41,29 @@ WouldCycle is Shown {
   fn text(self) -> Text { "a node can't move into its own subtree" }
 }
 
-// The node's run has gone to the gap before `before[gap]`, and the rest are in the same order.
-spec fn is_regrafted(after: [Token], before: [Token], node: Node, gap: Int) -> Bool {
+// The node's run has gone to the gap before `before[gap]`, where it's now `moved`, and the rest are
+// in the same order.
+spec fn is_regrafted(after: [Token], before: [Token], node: Node, gap: Int, moved: Node) -> Bool {
   require node.start <= node.end <= before.size
 
   branch = before[node.start..node.end]
   if 0 <= gap <= node.start {
     after == before[..gap] + branch + before[gap..node.start] + before[node.end..]
+      and moved.start == gap
   } else {
     node.end <= gap <= before.size
       and after == before[..node.start] + before[node.end..gap] + branch + before[gap..]
+      and moved.end == gap
   }
 }
 
 // Moves a node, with all that's below it. The target may be in another tree.
 pub fn Forest.move(edit self, node: Node, placement: Placement, target: Node) -> Node {
   claim if target.start < target.end and target.descends_from(node) {
+    fails WouldCycle and stretch.take_apart never called
+  }
+
+  claim if target == node and placement is :under and (old self).has(node) {
     fails WouldCycle and stretch.take_apart never called
   }
 
@@ -73,9 +80,9 @@ pub fn Forest.move(edit self, node: Node, placement: Placement, target: Node) ->
     @has(result)
       and @tokens()[result.start..result.end] == before[node.start..node.end]
       and match placement {
-        :under => is_regrafted(@tokens(), before, node, target.end - 1)
-        :before => is_regrafted(@tokens(), before, node, target.start)
-        :after => is_regrafted(@tokens(), before, node, target.end)
+        :under => is_regrafted(@tokens(), before, node, target.end - 1, result)
+        :before => is_regrafted(@tokens(), before, node, target.start, result)
+        :after => is_regrafted(@tokens(), before, node, target.end, result)
       }
   }
 

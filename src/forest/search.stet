@@ -158,7 +158,7 @@ pub fn Forest.numbered(edit self, root: Node, number: Int) -> Node? {
   claim if succeeds and @pages.is_faithful and @has(root) {
     match result {
       some(node) => @has(node)
-        and root.start < node.end
+        and root.covers(node)
         and @parens()[root.start..node.end].count_of(:close) == number
       none => not 1 <= number <= (root.end - root.start) / 2
     }
@@ -168,12 +168,14 @@ pub fn Forest.numbered(edit self, root: Node, number: Int) -> Node? {
   counted = @reach(root.start, :closes(number))
   end = root.start + counted.size()
   rest = @reach(end - 1, :rise(1))
+  node = Node { start: end - 1 - rest.size(), end }
   proof if @pages.is_faithful and @has(root) {
     answers.closes_end(@parens(), root.start, number, counted)
     answers.rise_starts(@parens(), end - 1, 1, rest)
+    answers.count_stays_inside(@parens(), root, node)
   }
 
-  Node { start: end - 1 - rest.size(), end }
+  node
 }
 
 // A root has depth 0.

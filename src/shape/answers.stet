@@ -62,6 +62,30 @@ pub proof fn closes_end(forest: [Paren], start: Int, count: Size, found: Summary
   prove leg(forest[start..], :closes(count), 0, end - start - 1).count_of(:close) < count
 }
 
+pub proof fn half_are_closes(forest: [Paren], node: Node) {
+  require node.is_in(forest)
+  claim 2 * forest[node.start..node.end].count_of(:close) == node.end - node.start
+
+  depth_between(forest, node.start, node.end)
+  summary.size_is_opens_and_closes(forest[node.start..node.end])
+}
+
+// Counting no more nodes than a subtree has never leads out of it.
+pub proof fn count_stays_inside(forest: [Paren], root: Node, node: Node) {
+  require root.is_in(forest), node.is_in(forest), root.start < node.end
+  require 2 * forest[root.start..node.end].count_of(:close) <= root.end - root.start
+  claim root.covers(node)
+
+  half_are_closes(forest, root)
+  nodes.node_has_own_pair(forest, node)
+  if node.end > root.end {
+    prove forest[root.start..node.end]
+      == forest[root.start..root.end] + forest[root.end..node.end - 1] + [Paren.close]
+  }
+
+  prove node.end <= root.end
+}
+
 pub proof fn trees_end(forest: [Paren], count: Size, found: Summary) {
   require balances(forest), found.is_answer(forest, :siblings(count))
 

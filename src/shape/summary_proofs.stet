@@ -1,6 +1,6 @@
 part of summary
 
-proof fn size_is_opens_and_closes(run: [Paren]) {
+pub proof fn size_is_opens_and_closes(run: [Paren]) {
   claim run.size == run.count_of(:open) + run.count_of(:close)
 }
 
