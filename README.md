@@ -83,7 +83,8 @@ A forest is *intact* if every summary in its pages is true, its parentheses bala
 
 **Searches**
 - A search through the pages stops at the nearest place that meets its goal, and says that there's none only if that's so. So no page or byte that it skipped held the answer.
-- Tree N, a tree's Nth node, an ancestor and a nearest common ancestor are the right nodes. An address always gives a whole node.
+- Tree N, a tree's Nth node, an ancestor and a nearest common ancestor are the right nodes.
+- An address that's accepted gives a whole node of the tree that it names, and `3` and `3:17` give the right one. The tree, number and depth that are worked out for a node are right too.
 
 **Reading**
 - In the walk behind `print`, `find` and `show`, each parenthesis that's visited is the one stored at that position, and a closing one comes with its own node's name.
@@ -104,5 +105,5 @@ A forest is *intact* if every summary in its pages is true, its parentheses bala
 - That a change is whole or absent after a kill, a power cut or a failing disk, so that the next command opens an intact forest. That's simulated at each file operation, also in a change that reuses the stored free list, and with more cuts during recovery. It's tried with real kills too.
 - That commands which run at once act as if they took turns.
 - That Newick text is parsed to the right trees and names, and that all of it is printed back as it was read.
-- That a command passes the engine the nodes that its addresses mean, that `find` and `3/NAME` pick the right nodes out of the walk, and that the addresses and depths which are printed are right.
+- That a command passes the engine the nodes that its addresses mean, that `find` and `3/NAME` pick the right nodes out of the walk, and that it prints the addresses and depths which were worked out.
 - That pages stay four fifths full, which holds a large shape to about 2.5 bits per node at worst. That's checked after each kind of edit, and measured after thousands of moves, deletes, groups and ungroups. It doesn't count freed pages, which stay in the file.

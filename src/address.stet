@@ -2,6 +2,7 @@
 // `3:17` is its 17th node.
 import ./forest/forest { Forest }
 import ./shape/nodes { Node }
+import ./shape/summary { Paren, visits }
 import ./typed_name { TypedName }
 
 pub data Address { tree: Size, within: Within }
@@ -52,9 +53,23 @@ Unresolved is Shown {
   }
 }
 
+// Of a name, this says only that the node is in the right tree.
+pub spec fn Address.leads_to(self, node: Node, root: Node, forest: [Paren]) -> Bool {
+  node.is_in(forest)
+    and root.is_root_of(node, forest)
+    and visits(forest[..root.start], 0) + 1 == @tree
+    and match @within {
+      :root => node == root
+      :numbered(number) => forest[root.start..node.end].count_of(:close) == number
+      :named(_) => true
+    }
+}
+
 pub fn Address.resolve(self, edit trees: Forest) -> Node {
   claim trees.is_same_as(old trees)
-  claim if succeeds and trees.is_faithful() and trees.is_intact() { trees.has(result) }
+  claim if succeeds and trees.is_faithful() and trees.is_intact() {
+    trees.has(result) and any root: Node { @leads_to(result, root, trees.parens()) }
+  }
 
   root = trees.tree(@tree) else fail Unresolved.missing(self)
   number = match @within {

@@ -182,8 +182,35 @@ pub fn Forest.numbered(edit self, root: Node, number: Int) -> Node? {
 pub data Location { tree: Int, number: Int, depth: Int }
 
 pub fn Forest.locate(edit self, node: Node) -> Location {
+  claim @is_same_as(old self)
+
+  // So `tree` and `numbered` lead from a printed address back to this node.
+  claim if succeeds and @pages.is_faithful and @has(node) {
+    result.depth == node.depth_in(@parens()) and every root: Node {
+      if root.is_root_of(node, @parens()) {
+        result.tree == visits(@parens()[..root.start], 0) + 1
+          and result.number == @parens()[root.start..node.end].count_of(:close)
+      }
+    }
+  }
+
   before = @summary_before(node.start)
   earlier_trees = @reach(0, :siblings(before.lows))
+  proof if @pages.is_faithful and @has(node) {
+    answers.length_dips(@parens(), 0, node.start, before)
+    answers.trees_end(@parens(), before.lows, earlier_trees)
+    prove before.lowest == 0
+    prove every root: Node {
+      if root.is_root_of(node, @parens()) {
+        root.start == earlier_trees.opens + earlier_trees.closes
+          and @parens()[root.start..node.end].count_of(:close)
+            == before.closes - earlier_trees.closes + (node.end - node.start) / 2
+      }
+    } by {
+      answers.tree_starts(@parens(), root, node, earlier_trees.opens + earlier_trees.closes)
+    }
+  }
+
   Location {
     tree: before.lows + 1,
     number: before.closes - earlier_trees.closes + node.size(),

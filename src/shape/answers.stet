@@ -62,7 +62,7 @@ pub proof fn closes_end(forest: [Paren], start: Int, count: Size, found: Summary
   prove leg(forest[start..], :closes(count), 0, end - start - 1).count_of(:close) < count
 }
 
-pub proof fn half_are_closes(forest: [Paren], node: Node) {
+proof fn half_are_closes(forest: [Paren], node: Node) {
   require node.is_in(forest)
   claim 2 * forest[node.start..node.end].count_of(:close) == node.end - node.start
 
@@ -95,6 +95,35 @@ pub proof fn trees_end(forest: [Paren], count: Size, found: Summary) {
   if end > 0 {
     prove visits(leg(forest, :siblings(count), 0, end - 1), 0) < count
   }
+}
+
+proof fn visits_grow(forest: [Paren], start: Int, end: Int) {
+  require 0 <= start <= end <= forest.size
+  decreases end
+  claim visits(forest[..start], 0) <= visits(forest[..end], 0)
+  claim (visits(forest[..start], 0) == visits(forest[..end], 0))
+    == every at in start + 1..=end { depth(forest[..at]) != 0 }
+
+  if start < end {
+    visits_grow(forest, start, end - 1)
+    prove forest[..end][..end - 1] == forest[..end - 1]
+  }
+}
+
+// A node's tree starts where all the trees that end before the node have ended.
+pub proof fn tree_starts(forest: [Paren], root: Node, node: Node, start: Int) {
+  require node.is_in(forest), root.is_root_of(node, forest), 0 <= start <= forest.size
+  require depth(forest[..start]) == 0, visits(forest[..start], 0) == visits(forest[..node.start], 0)
+  claim root.start == start
+  claim forest[start..node.end].count_of(:close)
+    == forest[..node.start].count_of(:close)
+      - forest[..start].count_of(:close)
+      + (node.end - node.start) / 2
+
+  visits_grow(forest, root.start, node.start)
+  visits_grow(forest, min(start, root.start), max(start, root.start))
+  prove root.start == start
+  half_are_closes(forest, node)
 }
 
 pub proof fn length_dips(forest: [Paren], start: Int, count: Size, found: Summary) {

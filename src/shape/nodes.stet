@@ -27,6 +27,10 @@ pub spec fn Node.depth_in(self, forest: [Paren]) -> Int {
   depth(forest[..min(@start, forest.size)])
 }
 
+pub spec fn Node.is_root_of(self, other: Node, forest: [Paren]) -> Bool {
+  @is_in(forest) and @depth_in(forest) == 0 and @covers(other)
+}
+
 // `found` is the lowest node that covers both, or none if no node does.
 pub spec fn is_lowest_over(found: Node?, forest: [Paren], a: Node, b: Node) -> Bool {
   (if found is some(node) {
