@@ -90,6 +90,7 @@ A forest is *intact* if every summary in its pages is true, its parentheses bala
 - In the walk behind `print`, `find` and `show`, each parenthesis that's visited is the one stored at that position, and a closing one comes with its own node's name.
 
 **Pages and the journal**
+- A depth summary's bytes read back as the same summary, however large its counts are.
 - When contents are shared among pages, the loads add up, none overflows, and all but the last are four fifths of a page or more.
 - A change succeeds only after its journal has been synced, then renamed, and then its folder synced. Recovery syncs that folder before it copies anything. The copy into the page file ends with a sync, and only then removes the journal.
 

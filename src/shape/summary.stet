@@ -81,6 +81,14 @@ pub fn Summary.is_balanced(self) -> Bool {
   @opens == @closes and @lowest == 0
 }
 
+spec fn Summary.is_stored_at(self, bytes: [u8]) -> Bool {
+  bytes.size >= 4 * count_size
+    and @opens == little_endian(bytes[..count_size])
+    and @closes == little_endian(bytes[count_size..2 * count_size])
+    and -@lowest == little_endian(bytes[2 * count_size..3 * count_size])
+    and @lows == little_endian(bytes[3 * count_size..4 * count_size])
+}
+
 pub Summary is Tally {
   Symbol = Paren
   encoded_size = 4 * count_size
@@ -106,10 +114,18 @@ pub Summary is Tally {
   fn items(self) -> Size { @size() }
 
   fn write(self, edit page: List<u8>) {
+    claim page.size == old page.size + 4 * count_size and (old page).is_prefix_of(page)
+    claim @is_stored_at(page[old page.size..])
+
     for count in [Int(@opens), @closes, -@lowest, @lows] { write_count(count, edit page) }
   }
 
   fn read(edit page: cursor.Cursor) -> Summary {
+    claim succeeds == (old page.rest.size >= 4 * count_size)
+    claim if succeeds {
+      result.is_stored_at(old page.rest) and page.rest == (old page.rest)[4 * count_size..]
+    }
+
     Summary {
       opens: read_count(edit page),
       closes: read_count(edit page),
