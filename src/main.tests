@@ -1,6 +1,6 @@
 // These tests run the real main on a simulated machine.
 import server/scenarios {
-  CommandResult, check_all_or_nothing, check_concurrent, read_file_bytes, run_command,
+  CommandResult, check_all_or_nothing, check_concurrent, main_host, read_file_bytes, run_command,
   start_command, write_file,
 }
 import shlex
@@ -225,6 +225,18 @@ test "each kind of failure has its exit code" with scenarios {
     for command in ["print", "check", "add samples"] {
       expect_failure(command, 3, "the store is damaged: page 1 has the wrong checksum")
     }
+
+    expect_failure("batch -", 3, "the store is damaged: page 1 has the wrong checksum", "prune 1")
+  })
+}
+
+test "when syncs start to fail, the exit code says whether the change was made" with scenarios {
+  // The journal is synced first, then the folder, and then the pages.
+  (good_syncs, exit_code, survivor) = each((0, 3, samples), (1, 4, malaita), (2, 0, malaita))
+  with_store(() => {
+    main_host().edit_disk(disk => { disk.syncs_before_failure = good_syncs })
+    expect run_command("s change delete 1").exit_code == exit_code
+    expect output_of("print") == survivor
   })
 }
 

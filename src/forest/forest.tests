@@ -107,6 +107,30 @@ test "searches agree with following parent links" (seed: u32) {
   }
 }
 
+test "a search by name lists just the nodes that have it" (seed: u32) {
+  var rng = random.new(seed)
+  var plain = random_model(edit rng, 2000)
+  for edit node in plain.nodes {
+    node.name = ["", "Lau", "Laulasi", "La", "lau"][rng.below(5)]
+  }
+
+  new_store(plain.text())
+
+  var forest = open("store"), expected = List<(Int, Int)>(), found = List<(Int, Int)>()
+  for index, root in plain.roots() {
+    var numbers = List<Int>()
+    for place, id in plain.members(root) {
+      if plain.nodes[id].name == "Lau" { numbers.push(place + 1) }
+    }
+
+    expect forest.numbers_named(try forest.tree(index + 1), "Lau") == numbers
+    for number in numbers { expected.push((index + 1, number)) }
+  }
+
+  forest.find("Lau", (tree, number) => found.push((tree, number)))
+  expect found == expected
+}
+
 test "a search across a hundred leaves reads only the pages at its two ends" {
   new_store("(a,({",".repeat(100_000)}),b);")
   var forest = open("store")
@@ -120,6 +144,14 @@ test "a search across a hundred leaves reads only the pages at its two ends" {
 test "a check accounts for every page" {
   new_store("(a,b);".repeat(1000))  // Each tree takes six bits and four bytes.
   expect checked_usage() == Usage { page_size: 256, shape_pages: 4, name_pages: 17, free_pages: 0 }
+}
+
+test "deleting a tall tree frees its pages at every level" {
+  new_store("a;({"b,".repeat(100_000)});c;")
+  expect open("store").shape?.height == 3
+  change("store", (edit forest) => if forest.tree(2) is some(root) { forest.delete(root) })
+  expect checked_usage() is Usage { shape_pages: 1, name_pages: 1, .. }
+  expect stored_text() == "a;\nc;\n"
 }
 
 test "a check finds a false summary, and a lost page" {
