@@ -199,7 +199,6 @@ pub fn Forest.locate(edit self, node: Node) -> Location {
   proof if @pages.is_faithful and @has(node) {
     answers.length_dips(@parens(), 0, node.start, before)
     answers.trees_end(@parens(), before.lows, earlier_trees)
-    prove before.lowest == 0
     prove every root: Node {
       if root.is_root_of(node, @parens()) {
         root.start == earlier_trees.opens + earlier_trees.closes

@@ -66,7 +66,6 @@ proof fn half_are_closes(forest: [Paren], node: Node) {
   require node.is_in(forest)
   claim 2 * forest[node.start..node.end].count_of(:close) == node.end - node.start
 
-  depth_between(forest, node.start, node.end)
   summary.size_is_opens_and_closes(forest[node.start..node.end])
 }
 
@@ -77,13 +76,6 @@ pub proof fn count_stays_inside(forest: [Paren], root: Node, node: Node) {
   claim root.covers(node)
 
   half_are_closes(forest, root)
-  nodes.node_has_own_pair(forest, node)
-  if node.end > root.end {
-    prove forest[root.start..node.end]
-      == forest[root.start..root.end] + forest[root.end..node.end - 1] + [Paren.close]
-  }
-
-  prove node.end <= root.end
 }
 
 pub proof fn trees_end(forest: [Paren], count: Size, found: Summary) {
@@ -104,10 +96,7 @@ proof fn visits_grow(forest: [Paren], start: Int, end: Int) {
   claim (visits(forest[..start], 0) == visits(forest[..end], 0))
     == every at in start + 1..=end { depth(forest[..at]) != 0 }
 
-  if start < end {
-    visits_grow(forest, start, end - 1)
-    prove forest[..end][..end - 1] == forest[..end - 1]
-  }
+  if start < end { visits_grow(forest, start, end - 1) }
 }
 
 // A node's tree starts where all the trees that end before the node have ended.
@@ -122,7 +111,6 @@ pub proof fn tree_starts(forest: [Paren], root: Node, node: Node, start: Int) {
 
   visits_grow(forest, root.start, node.start)
   visits_grow(forest, min(start, root.start), max(start, root.start))
-  prove root.start == start
   half_are_closes(forest, node)
 }
 
@@ -172,6 +160,4 @@ pub proof fn lowest_dip_meets(
 
   claim is_lowest_over(found, forest, first, second)
     and is_lowest_over(found, forest, second, first)
-
-  depth_moves_by_one(forest, first.start)
 }
