@@ -45,7 +45,7 @@ A NODE is `2` for tree 2's root, `2/Tongan` for the node of that name in it, or 
 | `change group NODE [NAME]` | Puts a new parent above a node, so that a branch can be grafted onto that edge |
 | `change ungroup NODE` | Replaces a node with its children |
 | `batch FILE` | Makes a change for each line, such as `prune 2/Eastern`, in one commit |
-| `check` | Verifies every page, and prints the store's sizes |
+| `check` | Verifies every page that's in use, and prints the store's sizes |
 
 `--count-reads` says how many pages a command read. The exit code is 1 for a refused request, 2 for a wrong command line, and 3 for a file error or a damaged store. Those all leave the trees as they were. 4 means that a change was made, but that the disk didn't confirm it.
 
@@ -61,7 +61,7 @@ The shape and the names are two B+ trees that are indexed by position (ropes), i
 | src/pages | Checksums, free pages and the journal |
 | src/tokens.stet | What it means, in a claim, for a name to be with its node |
 
-These were measured on a four-core machine, with the file cached. No command took over 25 MB.
+These were measured on a four-core machine, with the file cached. None of these took over 25 MB.
 
 | | 50,000 trees of 1,200 languages | One tree of a billion unnamed nodes |
 |-|-|-|
