@@ -1,12 +1,7 @@
 # Notes
 
 ## Open questions
-- The spec doesn't name a text form. Trees are read and printed as Newick, which phylogenetics programs exchange.
-- The spec stores shape and names only. So a Newick file with branch lengths is refused, unless the user says `--drop-lengths`. Should lengths be kept?
-- "The same order" is taken as the order of the closing parentheses, which is where Newick writes names.
-- Standard Newick reads a bare `Rapa_Nui` as "Rapa Nui". Here those are two names, and a quoted `'a_b'` prints bare, which other programs may read as "a b". Should underscores follow the standard?
-- "About two bits per node" is taken to count only the shape's pages that are in use. A store that has been mostly deleted keeps its file size until it's printed into a new one. Is a command to compact it wanted?
-- A change waits, without a word or a limit, for a `print` whose output isn't being read. Should it give up after a while?
+- `distance` "requires the same languages, as `consensus` does". That's taken to include "at least one", so two trees with no languages are refused. Should their distance be 0?
 
 ## Rules that must always hold
 1. The parentheses balance, after any change and after any kill.
@@ -16,17 +11,33 @@
 5. A search skips a page only when its depth summary proves that the answer can't be there.
 6. A tree prints back as it was stored, and a damaged page is reported and never printed as a tree.
 7. The shape takes about two bits per node, however much the trees are rearranged.
+8. A subgroup is in the consensus exactly when enough selected trees have it, with the percentage that `support` gives it.
+9. Reordering the selected trees, or any node's children, changes no count, distance or consensus.
+10. A comparison changes nothing, answers for one committed state of the store, and reports a damaged page that it reads instead of answering.
 
 ## Other rules
-- A name is UTF-8 with no control characters, and has any length. Names are compared byte for byte, so case and the way an accent is encoded both matter. An underscore stays an underscore. In a command or a batch, a name that starts with `-` needs `--` before it.
+- Newick is the text form. Names are kept in the order of the closing parentheses, which is where Newick writes them.
+- Branch lengths aren't kept. A file that has them is refused, unless the user says `--drop-lengths`.
+- Underscores are literal: `Rapa_Nui` and `'Rapa Nui'` are two names, and `'a_b'` prints bare.
+- A name is UTF-8 with no control characters, and has any length. Names are compared byte for byte, so case and the way an accent is encoded both matter. In a command or a batch, a name that starts with `-` needs `--` before it.
 - Names may repeat or be empty. `3/NAME` is refused if tree 3 has that name twice, and neither it nor `find` takes the empty name.
 - Names have no index: `3/NAME` reads all of tree 3, and `find` the whole forest. `3:17` takes only a few reads. A search by name keeps its matches in memory, at about ten bytes each.
 - Newick comments and spacing aren't kept. A lone `;` is a tree of one unnamed node.
 - A move or a deletion leaves the old parent in place, even with one child or none.
 - Moving a node before or after a root makes it a tree. Moving it before or after itself changes nothing. Ungrouping a root makes each child a tree.
 - A batch's lines are quoted as in a shell, and `#` starts a comment. A change can't run on to a second line. Each line sees the numbering that the lines before it left. If one is refused, none is made.
-- Readers share a store, and a change waits until it has the store alone. `print` holds the store until its output has been read, so a loop that reads a long print mustn't change that store as it goes. `add` and `batch` read a pipe to its end first, so they can be fed by `print`.
+- Readers share a store, and a change waits until it has the store alone, with no timeout. `print` holds the store until its output has been read, so a loop that reads a long print mustn't change that store as it goes. `add` and `batch` read a pipe to its end first, so they can be fed by `print`.
 - If a committed change can't be copied out of the journal, as on a full disk, the command warns and succeeds. Readers see the change, and the next writer finishes the copy. So a backup has to take the whole folder.
 - A damaged journal is reported and never copied, so it stops all changes. Moving it aside loses at most its one change if `check` then passes.
 - If a change is committed but its confirmation can't be printed, the command warns and succeeds.
-- Freed pages are reused, but the file never shrinks. Page numbers have 32 bits, so a store holds up to 16 TiB.
+- Freed pages are reused, but the file never shrinks, and there's no compaction. Two bits per node counts only the shape's pages that are in use. Page numbers have 32 bits, so a store holds up to 16 TiB.
+
+## Rules for comparisons
+- A tree's languages are the names on its leaves, and unnamed leaves are ignored. A named node that has lost all its children is a leaf, and so a language.
+- A subgroup is the nonempty set of all the languages at or below a node. It counts once in a tree, and its address is that of the lowest node that gives it. One language is a subgroup, and so are all of a tree's.
+- A tree number that's no tree's, even 0 or a negative one, is refused, and so is an empty selection. A number that doesn't fit in 64 bits is a wrong command line.
+- A selected tree with one language on two leaves is refused, even if `support` would have left it out. Trees are read in order, and the first fault is the one that's named. Trees that aren't selected never matter.
+- `support` counts only among the trees that have all the named languages, and refuses if there are none. It then names the first of those typed that no selected tree has, if there is one. `--list` prints nothing if no tree supports them.
+- `consensus` keeps the subgroups of more than half of the selected trees, and `--min P` also requires at least P percent. Both compare exact counts, and only the printed percentage is rounded down. So 101 of 201 is kept and named 50, but `--min 51` drops it.
+- `consensus` and `distance` require that the selected trees have the same languages, and at least one. `distance` may be given one tree twice.
+- Each comparison takes under a minute and 200 MB on 20,000 trees of 1,200 languages, and on three of 100,000, however deep they are and however little they agree. It reads only the pages of the selected trees, and those on the way to them.
