@@ -42,7 +42,7 @@ pub fn Forest.import_text<E>(edit self, drops_lengths: Bool, next_text: fn() -> 
 }
 
 // Visits each parenthesis from `start` to `end`. A closing one comes with its node's name.
-fn Forest.walk<E>(edit self, start: Size, end: Size, visit: fn(Paren, [u8]) fails E) {
+pub fn Forest.walk<E>(edit self, start: Size, end: Size, visit: fn(Paren, [u8]) fails E) {
   spec is_intact = (old self).is_intact() and start <= end <= (old self).parens().size
   claim @is_same_as(old self)
 

@@ -1,0 +1,82 @@
+// A tree as comparisons see it: its languages, and the subgroups that they form.
+import ../address { Address }
+import ../pages/page_file { Damaged }
+import ../shape/summary { Paren }
+import ./span { Span }
+
+// `number` is that of the lowest node that gives the subgroup.
+pub data Subgroup { span: Span, number: Size }
+
+pub data Candidate {
+  tree: Size,
+  languages: Set<Text> = Set(),    // In the order of their leaves.
+  subgroups: List<Subgroup> = [],  // Each once, in the order of their numbers.
+}
+
+pub fn Candidate.address_of(self, subgroup: Subgroup) -> Address {
+  address.numbered(@tree, subgroup.number)
+}
+
+pub data RepeatedLanguage { tree: Size, language: Text }
+
+RepeatedLanguage is Shown {
+  fn text(self) -> Text { "tree {@tree} has {@language} on more than one leaf" }
+}
+
+// Nodes that were opened with no language between them. They share one entry, so that a tree's
+// depth costs no memory.
+data OpenNodes { start: Size, count: Size }
+
+// Turns a walk over whole trees into candidates.
+pub type Reader {
+  current: Candidate,
+  open: List<OpenNodes> = [],
+  closed_nodes: Size = 0,
+  previous: Paren = :close,
+}
+
+pub fn Reader.new(first_tree: Size) -> Reader { Reader { current: Candidate { tree: first_tree } } }
+
+pub fn Reader.open_node(edit self) {
+  start = @current.languages.size
+  if edit @open.last() is some(innermost) and innermost.start == start {
+    innermost.count += 1
+  } else {
+    @open.push(OpenNodes { start, count: 1 })
+  }
+
+  @previous = :open
+}
+
+// Returns the candidate, if this node was its root.
+pub fn Reader.close_node(edit self, name: [u8]) -> Candidate? {
+  if @previous is :open and not name.is_empty() { @add_language(name) }
+  @previous = :close
+  @closed_nodes += 1
+
+  OpenNodes { start, count } = @open.pop() else fail Damaged { problem: "a node never opens" }
+  if count > 1 { @open.push(OpenNodes { start, count: count - 1 }) }
+  @add_subgroup_from(start)
+  if not @open.is_empty() { return none }
+
+  @closed_nodes = 0
+  replace(edit @current, Candidate { tree: @current.tree + 1 })
+}
+
+fn Reader.add_language(edit self, name: [u8]) {
+  language = name.utf8() else fail Damaged { problem: "a name isn't UTF-8" }
+  if not @current.languages.add(language) {
+    fail RepeatedLanguage { tree: @current.tree, language }
+  }
+}
+
+fn Reader.add_subgroup_from(edit self, start: Size) {
+  end = @current.languages.size
+  if start == end { return }
+
+  // If a lower node gave the same subgroup, then no other has been added since.
+  span = Span { start, end }
+  if @current.subgroups.last()?.span != span {
+    @current.subgroups.push(Subgroup { span, number: @closed_nodes })
+  }
+}
