@@ -5,6 +5,7 @@ import io
 import system
 import ./address { Address }
 import ./changes { Change }
+import ./compare/selection { select }
 import ./forest/forest { Forest }
 import ./newick { byte_order_mark }
 import ./pages/page_file { Damaged, Unconfirmed }
@@ -22,23 +23,33 @@ data Options {
 Options is cli.Cli { store as "STORE", command as "COMMAND" }
 
 type Command =
-  | init                                     // make an empty store
-  | add(file: cli.FileOrDash, AddOptions)    // add a Newick file's trees (- is standard input)
-  | print(node: Address?)                    // print a subtree as Newick, or else every tree
-  | find(name: SoughtName)                   // list the nodes that have a name
-  | show(node: Address)                      // describe a node
-  | ancestor(node: Address, other: Address)  // describe two nodes' nearest common ancestor
-  | change(Change)                           // rearrange the trees, in one commit
-  | batch(file: cli.FileOrDash)              // make a change for each line, all or none
-  | check                                    // verify every page, and print the store's sizes
+  | init                                       // make an empty store
+  | add(file: cli.FileOrDash, AddOptions)      // add a Newick file's trees (- is standard input)
+  | print(node: Address?)                      // print a subtree as Newick, or else every tree
+  | find(name: SoughtName)                     // list the nodes that have a name
+  | show(node: Address)                        // describe a node
+  | ancestor(node: Address, other: Address)    // describe two nodes' nearest common ancestor
+  | support(names: Languages, SupportOptions)  // count the trees where languages form a subgroup
+  | change(Change)                             // rearrange the trees, in one commit
+  | batch(file: cli.FileOrDash)                // make a change for each line, all or none
+  | check                                      // verify every page, and print the store's sizes
 
 type SoughtName = TypedName where not it.name.is_empty(), "can't be empty"
+type Languages = List<SoughtName> where it.size > 0
 
 data AddOptions {
   drop_lengths: Bool,  // accept branch lengths, and leave them out
 }
 
 AddOptions is cli.Cli
+
+data SupportOptions {
+  from: Int?,  // the first tree to use
+  to: Int?,    // the last tree to use
+  list: Bool,  // print the subgroup's address in each tree that has it
+}
+
+SupportOptions is cli.Cli
 
 data Store { folder: Path, counts_reads: Bool }
 
@@ -123,6 +134,10 @@ fn run(options: Options) {
     :find(typed) => store.ask((edit trees) => reports.find(edit trees, typed.name))
     :show(node) => store.ask((edit trees) => reports.show(edit trees, node))
     :ancestor(a, b) => store.ask((edit trees) => reports.ancestor(edit trees, a, b))
+    :support(names, given) => store.ask((edit trees) => {
+      selected = select(given.from, given.to, trees.tree_count())
+      reports.support(edit trees, selected, names.map(typed => Text(typed.name)), given.list)
+    })
     :change(change) => store.change((edit trees) => change.apply(edit trees))
     :batch(file) => run_batch(store, file.path())
     :check => store.ask((edit trees) => reports.check(edit trees))

@@ -80,6 +80,7 @@ test "any name can be set, found and addressed, as an argument or in a batch" wi
       quoted = shlex.quote(name)
       _ = output_of("change rename 2:3 -- {quoted}")
       expect output_of("find -- {quoted}") == "2:3\n"
+      expect output_of("support --list -- {quoted}") == "2:3\n"
       _ = output_of("batch -", "group 2/{quoted} -- {quoted}\ndelete 2:3")
       expect output_of("show 2/{quoted}")
         == "node: 2:3\nname: {name}\nparent: 2:5\ndepth: 2\nnodes: 1\n"
@@ -208,6 +209,54 @@ test "check prints the store's sizes" with scenarios {
     _ = output_of("add -", "(,,);".repeat(4000))
     expect output_of("check")
       == "trees: 4002\nnodes: 16015\npages: 1 of shape, 1 of names, 0 free\nshape bits per node: 2.05\n"
+  })
+}
+
+const candidates = """
+  ((Samoan,('Rapa Nui',(Māori,Hawaiian))Eastern)Nuclear,(Tongan,Niuean)Tongic)Polynesian;
+  ((Niuean,Tongan),((((Hawaiian,Māori)),'Rapa Nui'),Samoan,));
+  ((Samoan,(Tongan,Niuean)),((Māori,'Rapa Nui'),Hawaiian));
+  (((Samoan,Tongan),Niuean),(Hawaiian,Māori,'Rapa Nui'));
+  (Māori,Hawaiian)Eastern;
+  """
+
+// Here s has just these trees.
+fn with_trees(text: Str, scene: fn()) {
+  scenarios.run(main, autostart: false, () => {
+    expect output_of("init") == ""
+    _ = output_of("add -", text)
+    scene()
+  })
+}
+
+test "support counts among the selected trees that have all the languages" with scenarios {
+  with_trees(candidates, () => {
+    expect output_of("support Tongan Niuean") == "support: 3 of 4 (75%)\nleft out: 1\n"
+    expect output_of("support --list Māori Hawaiian Māori") == "1:5\n2:6\n5:3\n"
+    expect output_of("support Tongan Niuean --from 2 --to 4")
+      == "support: 2 of 3 (66%)\nleft out: 0\n"
+    expect output_of("support --list --from 3 'Rapa Nui'") == "3:7\n4:8\n"
+    expect output_of("support --list Tongan Māori") == ""
+    expect run_command("s support --to 1 Tongan Māori --count-reads")
+      == CommandResult { stdout: "support: 0 of 1 (0%)\nleft out: 0\n", stderr: "pages read: 2\n" }
+  })
+}
+
+test "support is refused if it has no tree to count" with scenarios {
+  with_trees(candidates, () => {
+    _ = output_of("add -", "(Lau,Kwaio); (Lau,'Sa''a','Sa''a');")
+    expect_failure("support --to 6 Tongan Eastern", 1, "no selected tree has Eastern")
+    expect_failure("support --to 6 Tongan Lau", 1, "no selected tree has all of these languages")
+    expect_failure("support Tongan", 1, "tree 7 has Sa'a on more than one leaf")
+    expect_failure("support --from 3 --to 2 Tongan", 1, "no trees are selected")
+    for number in ["0", "-1", "8"] {
+      expect_failure("support --from {number} Tongan", 1, "there's no tree {number}")
+      expect_failure("support --to {number} Tongan", 1, "there's no tree {number}")
+    }
+
+    for names in ["", "Tongan ''", "'a\tb'"] {
+      expect run_command("s support {names}").exit_code == 2
+    }
   })
 }
 

@@ -1,6 +1,8 @@
 // The commands that only read a forest.
 import io
 import ./address { Address }
+import ./compare/selection { Selection }
+import ./compare/support { Support, measure }
 import ./forest/forest { Forest, Usage }
 import ./shape/nodes { Node }
 
@@ -44,6 +46,13 @@ fn describe(edit trees: Forest, node: Node) -> Text {
 
   lines + "depth: {location.depth}\nnodes: {node.size()}\n"
 }
+
+pub fn support(edit trees: Forest, selected: Selection, languages: [Text], is_list: Bool) -> Text {
+  Support { share, left_out, addresses } = measure(edit trees, selected, Set.of(languages))
+  if is_list { listed(addresses) } else { "support: {share}\nleft out: {left_out}\n" }
+}
+
+fn listed(addresses: [Address]) -> Text { addresses.map(each => "{each}\n").join("") }
 
 pub fn check(edit trees: Forest) -> Text {
   Usage { page_size, shape_pages, name_pages, free_pages } = trees.check()
