@@ -30,6 +30,7 @@ type Command =
   | show(node: Address)                        // describe a node
   | ancestor(node: Address, other: Address)    // describe two nodes' nearest common ancestor
   | support(names: Languages, SupportOptions)  // count the trees where languages form a subgroup
+  | distance(tree: Int, other: Int)            // list the subgroups that only one of two trees has
   | change(Change)                             // rearrange the trees, in one commit
   | batch(file: cli.FileOrDash)                // make a change for each line, all or none
   | check                                      // verify every page, and print the store's sizes
@@ -138,6 +139,7 @@ fn run(options: Options) {
       selected = select(given.from, given.to, trees.tree_count())
       reports.support(edit trees, selected, names.map(typed => Text(typed.name)), given.list)
     })
+    :distance(a, b) => store.ask((edit trees) => reports.distance(edit trees, a, b))
     :change(change) => store.change((edit trees) => change.apply(edit trees))
     :batch(file) => run_batch(store, file.path())
     :check => store.ask((edit trees) => reports.check(edit trees))

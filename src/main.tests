@@ -260,6 +260,32 @@ test "support is refused if it has no tree to count" with scenarios {
   })
 }
 
+test "distance lists the subgroups that only one of two trees has" with scenarios {
+  with_trees(candidates, () => {
+    expect output_of("distance 3 2") == "distance: 4\n3:5\n3:8\n2:6\n2:12\n"
+    expect output_of("distance 1 2") == "distance: 0\n"
+      and output_of("distance 5 5") == "distance: 0\n"
+  })
+}
+
+test "distance needs two trees of the same languages" with scenarios {
+  with_trees("(Lau,Kwaio); (Lau,Kwaio,Sa); (Lau,Sa); (,)Lau; (Lau,Kwaio,Lau);", () => {
+    expect_failure("distance 1 2", 1, "tree 2's languages differ from tree 1's: only tree 2 has Sa")
+    expect_failure("distance 2 1", 1, "tree 1's languages differ from tree 2's: only tree 2 has Sa")
+    expect_failure("distance 1 3", 1, "tree 3's languages differ from tree 1's: only tree 3 has Sa")
+    expect_failure(
+      "distance 4 1",
+      1,
+      "tree 1's languages differ from tree 4's: only tree 1 has Lau",
+    )
+    expect_failure("distance 4 4", 1, "the selected trees have no languages")
+    expect_failure("distance 1 5", 1, "tree 5 has Lau on more than one leaf")
+    expect_failure("distance 1 6", 1, "there's no tree 6")
+    expect_failure("distance 0 1", 1, "there's no tree 0")
+    expect run_command("s distance 1 2:3").exit_code == 2
+  })
+}
+
 test "each kind of failure has its exit code" with scenarios {
   with_store(() => {
     expect_failure("add -", 1, "line 2, byte 2: a `)` has no `(`", input: "a;\nb);")

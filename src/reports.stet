@@ -1,7 +1,8 @@
 // The commands that only read a forest.
 import io
 import ./address { Address }
-import ./compare/selection { Selection }
+import ./compare/distance { differences }
+import ./compare/selection { Selection, select }
 import ./compare/support { Support, measure }
 import ./forest/forest { Forest, Usage }
 import ./shape/nodes { Node }
@@ -50,6 +51,12 @@ fn describe(edit trees: Forest, node: Node) -> Text {
 pub fn support(edit trees: Forest, selected: Selection, languages: [Text], is_list: Bool) -> Text {
   Support { share, left_out, addresses } = measure(edit trees, selected, Set.of(languages))
   if is_list { listed(addresses) } else { "support: {share}\nleft out: {left_out}\n" }
+}
+
+pub fn distance(edit trees: Forest, a: Int, b: Int) -> Text {
+  (first, second) = (select(a, a, trees.tree_count()), select(b, b, trees.tree_count()))
+  addresses = differences(first.first_candidate(edit trees), second.first_candidate(edit trees))
+  "distance: {addresses.size}\n{listed(addresses)}"
 }
 
 fn listed(addresses: [Address]) -> Text { addresses.map(each => "{each}\n").join("") }

@@ -2,6 +2,8 @@
 import ../address { Address }
 import ../pages/page_file { Damaged }
 import ../shape/summary { Paren }
+import ./order { Order }
+import ./outline { Outline }
 import ./span { Span }
 
 // `number` is that of the lowest node that gives the subgroup.
@@ -15,6 +17,37 @@ pub data Candidate {
 
 pub fn Candidate.address_of(self, subgroup: Subgroup) -> Address {
   address.numbered(@tree, subgroup.number)
+}
+
+// Numbers each language by its position in `first`, which has to have the same ones.
+pub fn Candidate.outline(self, first: Candidate) -> Outline {
+  var numbers = List<Size>()
+  for language in @languages {
+    number = first.languages.position(language)
+      else fail OtherLanguages { tree: @tree, first: first.tree, language, holder: @tree }
+    numbers.push(number)
+  }
+
+  if numbers.size < first.languages.size {
+    language = first.languages.difference(@languages).key_at(0)
+    fail OtherLanguages { tree: @tree, first: first.tree, language, holder: first.tree }
+  }
+
+  Outline { order: Order.of_languages(numbers), spans: @subgroups.map(group => group.span) }
+}
+
+pub data OtherLanguages { tree: Size, first: Size, language: Text, holder: Size }
+
+OtherLanguages is Shown {
+  fn text(self) -> Text {
+    "tree {@tree}'s languages differ from tree {@first}'s: only tree {@holder} has {@language}"
+  }
+}
+
+pub data NoLanguages {}
+
+NoLanguages is Shown {
+  fn text(self) -> Text { "the selected trees have no languages" }
 }
 
 pub data RepeatedLanguage { tree: Size, language: Text }

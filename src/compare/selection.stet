@@ -39,6 +39,12 @@ pub fn Selection.each_candidate<E>(self, edit trees: Forest, visit: fn(take Cand
   })
 }
 
+pub fn Selection.first_candidate(self, edit trees: Forest) -> Candidate {
+  var found: Candidate? = none
+  Selection { first: @first, last: @first }.each_candidate(edit trees, (take tree) => found = tree)
+  found else panic("a root's parentheses balance")
+}
+
 test "a bound has to be a tree's number, and a selection can't be empty" {
   expect select(none, none, 5) == Selection { first: 1, last: 5 }
   expect select(5, none, 5) == Selection { first: 5, last: 5 }

@@ -1,0 +1,30 @@
+import random
+import system { FakeDisk }
+import ../forest/model { Model }
+import ./plain { sample_languages, stored }
+import ./selection { select }
+
+with Fs, Disk, FileInfo, FileControl = FakeDisk.new()
+
+fn only_in(model: Model, tree: Int, other: Int) -> List<Address> {
+  theirs = plain.subgroups(model, other)
+  ours = plain.subgroups(model, tree).filter((names, _) => not theirs.has(names))
+  ours.values().sorted().map(number => address.numbered(tree, number))
+}
+
+test "distance agrees with comparing whole sets of names" (seed: u32) {
+  var rng = random.new(seed), model = plain.empty_model()
+  names = sample_languages[..1 + rng.below(sample_languages.size)]
+  for _ in 0..4 {
+    plain.add_tree(edit model, edit rng, names, theme: u32(rng.below(2)), swaps: rng.below(4))
+  }
+
+  var trees = stored(model.text())
+  for a in 1..=4 {
+    for b in 1..=4 {
+      first = select(a, a, 4).first_candidate(edit trees)
+      second = select(b, b, 4).first_candidate(edit trees)
+      expect differences(first, second) == only_in(model, a, b) + only_in(model, b, a)
+    }
+  }
+}

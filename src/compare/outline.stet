@@ -1,0 +1,40 @@
+// A tree's subgroups, in a form that can be matched exactly with another's in linear time.
+import ./order { Order }
+import ./span { Span }
+
+// Each span comes after those that are inside it.
+pub data Outline { order: Order, spans: List<Span> }
+
+// The languages from some position up to `end` all lie within `hull` in another order.
+data Reach { end: Size, hull: Span }
+
+// Each subgroup's span in another order, or none if its languages aren't together there.
+pub fn Outline.spans_in(self, other: Order) -> List<Span?> {
+  require other.size() == @order.size()
+
+  // By remembering the widest subgroup so far at each position, it crosses a child in one step.
+  var widest = List.filled_by(other.size(), at => {
+    Reach { end: at + 1, hull: Span.at(other.positions[@order.languages[at]]) }
+  })
+
+  var found = List<Span?>()
+  for span in @spans {
+    var reach = widest[span.start]
+    while reach.end < span.end {
+      next = widest[reach.end]
+      reach = Reach { end: next.end, hull: reach.hull.joined(next.hull) }
+    }
+
+    if reach.end > span.end { panic("subgroups nest, and inner ones come first") }
+    widest[span.start] = reach
+    found.push(if reach.hull.size() == span.size() { reach.hull } else { none })
+  }
+
+  found
+}
+
+// For each subgroup, whether the other tree has it too.
+pub fn Outline.shared_with(self, other: Outline) -> List<Bool> {
+  theirs = Set.of(other.spans)
+  @spans_in(other.order).map(found => found is some(span) and theirs.has(span))
+}
