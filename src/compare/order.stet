@@ -7,10 +7,18 @@ fn are_inverses(forward: [Size], backward: [Size]) -> Bool {
   every at in 0..forward.size { backward.get(forward[at]) == at }
 }
 
+fn inverse(forward: [Size]) -> List<Size> {
+  var backward = List.filled(forward.size, Size(0))
+  for at, value in forward { backward[value] = at }
+  backward
+}
+
 pub fn Order.of_languages(take languages: List<Size>) -> Order {
-  var positions = List.filled(languages.size, Size(0))
-  for position, language in languages { positions[language] = position }
-  Order { languages, positions }
+  Order { positions: inverse(languages), languages }
+}
+
+pub fn Order.of_positions(take positions: List<Size>) -> Order {
+  Order { languages: inverse(positions), positions }
 }
 
 pub fn Order.size(self) -> Size { @languages.size }

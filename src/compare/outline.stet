@@ -38,3 +38,56 @@ pub fn Outline.shared_with(self, other: Outline) -> List<Bool> {
   theirs = Set.of(other.spans)
   @spans_in(other.order).map(found => found is some(span) and theirs.has(span))
 }
+
+// For each subgroup but the whole, the index of the smallest one around it.
+pub fn Outline.parents(self) -> List<Size?> {
+  var parents = List<Size?>()
+  var widest: List<Size?> = List.filled(@order.size(), none)
+  for index, span in @spans {
+    var at = span.start
+    while at < span.end and widest[at] is some(child) {
+      parents[child] = index
+      at = @spans[child].end
+    }
+
+    widest[span.start] = index
+    parents.push(none)
+  }
+
+  parents
+}
+
+// The same subgroups at the same indexes, with siblings in the order that `guide` first meets them.
+pub fn Outline.arranged_like(self, guide: Order) -> Outline {
+  require guide.size() == @order.size()
+
+  parents = @parents()
+  var leaves = List.filled(guide.size(), Size(0))
+  for index, span in @spans {
+    if span.size() == 1 { leaves[@order.languages[span.start]] = index }
+  }
+
+  // A subgroup takes the next places in its parent when its first language is met.
+  var taken = List.filled(@spans.size, Size(0)), starts = List.filled(@spans.size, Size(0))
+  for language in guide.languages {
+    var child = leaves[language]
+    while parents[child] is some(parent) {
+      starts[child] = taken[parent]
+      taken[parent] += @spans[child].size()
+      if starts[child] > 0 { break }
+      child = parent
+    }
+  }
+
+  for child, above in reverse parents {
+    if above is some(parent) { starts[child] += starts[parent] }
+  }
+
+  Outline {
+    order: Order.of_positions(leaves.map(leaf => starts[leaf])),
+    spans: List.filled_by(@spans.size, at => Span {
+      start: starts[at],
+      end: starts[at] + @spans[at].size(),
+    }),
+  }
+}
