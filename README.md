@@ -39,6 +39,7 @@ A NODE is `2` for tree 2's root, `2/Tongan` for the node of that name in it, or 
 | `show NODE` | Describes a node |
 | `ancestor NODE NODE` | Describes their nearest common ancestor |
 | `support NAME...` | Counts the trees in which these languages form a subgroup. `--list` prints its address in each instead |
+| `consensus` | Prints the tree of the subgroups that more than half of the trees have. `--min P` also requires P percent |
 | `distance TREE TREE` | Counts the subgroups that only one of two trees has, and lists their addresses |
 | `change move NODE under\|before\|after NODE` | Regrafts a branch as a last child or as a sibling, in any tree |
 | `change prune NODE` | Cuts a branch off, and keeps it as the last tree |

@@ -5,7 +5,9 @@ import io
 import system
 import ./address { Address }
 import ./changes { Change }
+import ./compare/consensus
 import ./compare/selection { select }
+import ./compare/share { MinPercent }
 import ./forest/forest { Forest }
 import ./newick { byte_order_mark }
 import ./pages/page_file { Damaged, Unconfirmed }
@@ -23,17 +25,18 @@ data Options {
 Options is cli.Cli { store as "STORE", command as "COMMAND" }
 
 type Command =
-  | init                                       // make an empty store
-  | add(file: cli.FileOrDash, AddOptions)      // add a Newick file's trees (- is standard input)
-  | print(node: Address?)                      // print a subtree as Newick, or else every tree
-  | find(name: SoughtName)                     // list the nodes that have a name
-  | show(node: Address)                        // describe a node
-  | ancestor(node: Address, other: Address)    // describe two nodes' nearest common ancestor
+  | init  // make an empty store
+  | add(file: cli.FileOrDash, AddOptions)  // add a Newick file's trees (- is standard input)
+  | print(node: Address?)  // print a subtree as Newick, or else every tree
+  | find(name: SoughtName)  // list the nodes that have a name
+  | show(node: Address)  // describe a node
+  | ancestor(node: Address, other: Address)  // describe two nodes' nearest common ancestor
   | support(names: Languages, SupportOptions)  // count the trees where languages form a subgroup
-  | distance(tree: Int, other: Int)            // list the subgroups that only one of two trees has
-  | change(Change)                             // rearrange the trees, in one commit
-  | batch(file: cli.FileOrDash)                // make a change for each line, all or none
-  | check                                      // verify every page, and print the store's sizes
+  | consensus(ConsensusOptions)  // print the tree of the subgroups that most trees have
+  | distance(tree: Int, other: Int)  // list the subgroups that only one of two trees has
+  | change(Change)  // rearrange the trees, in one commit
+  | batch(file: cli.FileOrDash)  // make a change for each line, all or none
+  | check  // verify every page, and print the store's sizes
 
 type SoughtName = TypedName where not it.name.is_empty(), "can't be empty"
 type Languages = List<SoughtName> where it.size > 0
@@ -51,6 +54,14 @@ data SupportOptions {
 }
 
 SupportOptions is cli.Cli
+
+data ConsensusOptions {
+  from: Int?,        // the first tree to use
+  to: Int?,          // the last tree to use
+  min: MinPercent?,  // keep only the subgroups that at least P percent have, from 51 to 100
+}
+
+ConsensusOptions is cli.Cli { min as "--min P" }
 
 data Store { folder: Path, counts_reads: Bool }
 
@@ -138,6 +149,9 @@ fn run(options: Options) {
     :support(names, given) => store.ask((edit trees) => {
       selected = select(given.from, given.to, trees.tree_count())
       reports.support(edit trees, selected, names.map(typed => Text(typed.name)), given.list)
+    })
+    :consensus(given) => store.ask((edit trees) => {
+      consensus.text(edit trees, select(given.from, given.to, trees.tree_count()), given.min)
     })
     :distance(a, b) => store.ask((edit trees) => reports.distance(edit trees, a, b))
     :change(change) => store.change((edit trees) => change.apply(edit trees))

@@ -62,6 +62,7 @@ test "any name survives being printed and added again" with scenarios {
       _ = output_of("add -", "'{name.replace("'", "''")}';")
       _ = output_of("add -", output_of("print 3"))
       expect output_of("show 4") == "node: 4:1\nname: {name}\ndepth: 0\nnodes: 1\n"
+      expect output_of("consensus --from 3") == output_of("print 3")
       _ = output_of("batch -", "delete 4\ndelete 3")
     }
   )
@@ -257,6 +258,51 @@ test "support is refused if it has no tree to count" with scenarios {
     for names in ["", "Tongan ''", "'a\tb'"] {
       expect run_command("s support {names}").exit_code == 2
     }
+  })
+}
+
+test "the consensus has the subgroups of most of the selected trees" with scenarios {
+  with_trees(candidates, () => {
+    expect output_of("consensus --to 4")
+      == "((Hawaiian,Māori,'Rapa Nui')100,(Niuean,Tongan)75,Samoan);\n"
+    expect output_of("consensus --from 2 --to 4 --min 67")
+      == "((Hawaiian,Māori,'Rapa Nui')100,Niuean,Samoan,Tongan);\n"
+    expect output_of("consensus --from 5") == "(Hawaiian,Māori);\n"
+    expect output_of("add -", output_of("consensus --to 4")) == "added tree 6\n"
+    expect output_of("distance 6 2") == "distance: 2\n2:6\n2:12\n"
+    _ = output_of("add -", "((Samoan),)Nuclear; Samoan;")
+    expect output_of("consensus --from 7") == "Samoan;\n"
+  })
+}
+
+test "a bare majority is kept, unless --min asks for more" with scenarios {
+  with_trees("((a,b),c);".repeat(101) + "(a,(b,c));".repeat(100), () => {
+    expect output_of("consensus") == "((a,b)50,c);\n"
+    expect output_of("consensus --min 51") == "(a,b,c);\n"
+      and output_of("consensus --from 2") == "(a,b,c);\n"
+    for min in ["50", "101", "66.6"] {
+      expect run_command("s consensus --min {min}").exit_code == 2
+    }
+  })
+}
+
+test "a consensus needs trees of the same languages" with scenarios {
+  with_trees("", () => {
+    expect_failure("consensus", 1, "no trees are selected")
+    _ = output_of("add -", "{candidates} ; (,)Lau; (Lau,Lau);")
+    expect_failure(
+      "consensus",
+      1,
+      "tree 5's languages differ from tree 1's: only tree 1 has Samoan",
+    )
+    expect_failure(
+      "consensus --from 5",
+      1,
+      "tree 6's languages differ from tree 5's: only tree 5 has Māori",
+    )
+    expect_failure("consensus --from 6 --to 7", 1, "the selected trees have no languages")
+    expect_failure("consensus --from 7", 1, "tree 8 has Lau on more than one leaf")
+    expect_failure("consensus --to 9", 1, "there's no tree 9")
   })
 }
 

@@ -7,6 +7,11 @@ pub data Selection { first: Size, last: Size } where 1 <= first <= last
 
 pub fn Selection.size(self) -> Size { @last - @first + 1 }
 
+// All but the first, if there are any.
+pub fn Selection.rest(self) -> Selection? {
+  if @first < @last { Selection { first: @first + 1, last: @last } } else { none }
+}
+
 pub type BadSelection = no_tree(Int) | empty
 
 BadSelection is Shown {
