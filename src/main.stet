@@ -58,7 +58,7 @@ SupportOptions is cli.Cli
 data ConsensusOptions {
   from: Int?,        // the first tree to use
   to: Int?,          // the last tree to use
-  min: MinPercent?,  // keep only the subgroups that at least P percent have, from 51 to 100
+  min: MinPercent?,  // keep only the subgroups that at least P percent of them have
 }
 
 ConsensusOptions is cli.Cli { min as "--min P" }

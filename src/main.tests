@@ -385,6 +385,66 @@ test "two commands at once act as if one ran after the other" (
   with_store(() => check_concurrent(first.arguments, second.arguments, reads: ["s print"]))
 }
 
+table Comparison | arguments: Str {
+  support        | "support --to 4 Tongan Niuean"
+  consensus      | "consensus --to 4"
+  distance       | "distance 1 4"
+}
+
+test "a comparison sees all of a batch that runs at the same time, or none" with scenarios {
+  comparing = "s {each(Comparison.all).arguments}"
+  batch = "move 1/Samoan after 1/Tongan\nmove 4/Tongan after 4/Māori\n"
+  with_trees(candidates, () => {
+    write_file("batch", batch)
+    if each(true, false) {
+      check_concurrent(comparing, "s batch batch", reads: ["s print"])
+    } else {
+      check_concurrent("s batch batch", comparing, reads: ["s print"])
+    }
+  })
+}
+
+test "a comparison reads through a waiting journal, and leaves it as it is" with scenarios {
+  with_trees(candidates, () => {
+    main_host().edit_disk(disk => { disk.syncs_before_failure = 2 })
+    expect run_command("s change delete 1").exit_code == 0
+    (pages, journal) = (read_file_bytes("s/pages"), read_file_bytes("s/journal"))
+    expect output_of("support --list Tongan Niuean") == "1:3\n2:4\n"
+    expect output_of("consensus --to 3")
+      == "((Hawaiian,Māori,'Rapa Nui')100,((Niuean,Tongan)66,Samoan)66);\n"
+    expect output_of("distance 2 1") == "distance: 4\n2:5\n2:8\n1:6\n1:12\n"
+    expect journal is not none
+    expect (read_file_bytes("s/pages"), read_file_bytes("s/journal")) == (pages, journal)
+  })
+}
+
+test "a comparison reports damage to the selected trees, and doesn't read the others"
+    with scenarios {
+  command = each(Comparison.all).arguments
+  long_name = "a".repeat(20_000)
+  with_trees(candidates.replace("Samoan", long_name) + "{long_name.upper_ascii()};", () => {
+    answer = run_command("s {command} --count-reads")
+    intact = read_file_bytes("s/pages") else panic("the store exists")
+    var reported = 0
+    for page in 1..intact.size / 4096 {
+      var pages = copy intact
+      pages[4096 * page + 6] ^= 2
+      write_file("s/pages", pages)
+      outcome = run_command("s {command} --count-reads")
+      if outcome == answer { continue }
+      expect outcome == CommandResult {
+        exit_code: 3,
+        stderr: "famtree: the store is damaged: page {page} has the wrong checksum\n",
+      }
+
+      expect intact[4096 * page..4096 * (page + 1)].count(byte => byte == 'A') < 4000
+      reported += 1
+    }
+
+    expect answer.exit_code == 0 and answer.stderr == "pages read: {reported}\n"
+  })
+}
+
 test "whatever fails, all of a file's trees are added or none" with scenarios {
   with_store(() => {
     write_file("many", samples.repeat(120))
