@@ -74,6 +74,11 @@ fn Store.read<E>(self, work: fn(edit Forest) fails E) {
 // Prints what `work` returns, once the store is unlocked, since whatever reads it may be changing
 // the same store.
 fn Store.ask<E>(self, work: fn(edit Forest) -> Text fails E) {
+  // It only reads, under one lock, and prints nothing unless it has the whole answer.
+  claim never uses files except [files.read, io.File.lock]
+  claim forest.open.calls.size <= 1
+  claim before io.with_stdout(_) { Store.read returned _ }
+
   var answer = ""
   @read((edit trees) => answer = work(edit trees))
   io.with_stdout(write => write(answer))
@@ -138,6 +143,10 @@ fn run_batch(store: Store, path: Path?) {
 }
 
 fn run(options: Options) {
+  claim if options.command is :support(_, _) | :consensus(_) | :distance(_, _) {
+    forest.change never called and forest.create never called and Store.ask.calls.size == 1
+  }
+
   store = Store { folder: options.store.path(), counts_reads: options.count_reads }
   match options.command {
     :init => forest.create(store.folder)

@@ -15,6 +15,15 @@ pub data Candidate {
   subgroups: List<Subgroup> = [],  // Each once, in the order of their numbers.
 }
 
+// The subgroup has these languages, and no others.
+pub spec fn Candidate.gives(self, subgroup: Subgroup, wanted: Set<Text>) -> Bool {
+  subgroup.span.end <= @languages.size
+    and @languages.has_all(wanted)
+    and every at in 0..@languages.size {
+      subgroup.span.has(at) == wanted.has(@languages.key_at(at))
+    }
+}
+
 pub fn Candidate.address_of(self, subgroup: Subgroup) -> Address {
   address.numbered(@tree, subgroup.number)
 }

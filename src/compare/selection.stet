@@ -24,6 +24,11 @@ BadSelection is Shown {
 }
 
 pub fn select(from: Int?, to: Int?, tree_count: Size) -> Selection {
+  spec start = from else 1
+  spec end = to else tree_count
+  claim succeeds == (1 <= start <= end <= tree_count)
+  claim if succeeds { result.first == start and result.last == end }
+
   for bound in [from, to] {
     if bound is some(number) and not 1 <= number <= tree_count { fail BadSelection.no_tree(number) }
   }

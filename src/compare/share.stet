@@ -2,12 +2,18 @@
 pub data Share { count: Size, total: Size } where count <= total and total > 0
 
 // Rounded down.
-pub fn Share.percent(self) -> Int { 100 * @count / @total }
+pub fn Share.percent(self) -> Int {
+  claim result * @total <= 100 * @count < (result + 1) * @total
+
+  100 * @count / @total
+}
 
 pub type MinPercent = Int where 51 <= it <= 100
 
 // Whether the subgroup belongs in the consensus.
 pub fn Share.is_enough(self, min_percent: MinPercent?) -> Bool {
+  claim result == (@count > @total - @count and 100 * @count >= (min_percent else 0) * @total)
+
   2 * @count > @total and @percent() >= (min_percent else 0)
 }
 

@@ -5,6 +5,8 @@ pub fn Span.at(position: Size) -> Span { Span { start: position, end: position +
 
 pub fn Span.size(self) -> Size { @end - @start }
 
+pub spec fn Span.has(self, position: Int) -> Bool { @start <= position < @end }
+
 // The shortest span that covers both.
 pub fn Span.joined(self, other: Span) -> Span {
   Span { start: min(@start, other.start), end: max(@end, other.end) }

@@ -41,12 +41,75 @@ pub fn measure(edit trees: Forest, selected: Selection, wanted: Set<Text>) -> Su
 
 // The subgroup that has just these languages.
 fn subgroup_of(tree: Candidate, wanted: Set<Text>) -> Subgroup? {
+  claim match result {
+    some(found) => tree.subgroups.has(found) and tree.gives(found, wanted)
+    none => every subgroup in tree.subgroups { not tree.gives(subgroup, wanted) }
+  }
+
   var start = tree.languages.size, end = 0
   for language in wanted {
+    invariant 0 <= start <= tree.languages.size and 0 <= end <= tree.languages.size
+    invariant start == tree.languages.size or wanted.has(tree.languages.key_at(start))
+    invariant end == 0 or wanted.has(tree.languages.key_at(end - 1))
+    invariant every done in wanted {
+      _rest.has(done) or (tree.languages.position(done) is some(at) and start <= at < end)
+    }
+
     position = try tree.languages.position(language)
     (start, end) = (min(start, position), max(end, position + 1))
   }
 
+  prove every subgroup in tree.subgroups {
+    tree.gives(subgroup, wanted)
+      == (subgroup.span.start == start and subgroup.span.end == end and end - start == wanted.size)
+  } by {
+    only_a_full_run_gives(tree, subgroup, wanted, start, end)
+  }
+
   if end - start != wanted.size { return none }
   tree.subgroups.first_where(group => group.span.start == start and group.span.end == end)
+}
+
+// No shorter run than `start..end` has all the wanted languages.
+spec fn is_tightest_run(languages: Set<Text>, wanted: Set<Text>, start: Int, end: Int) -> Bool {
+  0 <= start <= languages.size
+    and 0 <= end <= languages.size
+    and (start == languages.size or wanted.has(languages.key_at(start)))
+    and (end == 0 or wanted.has(languages.key_at(end - 1)))
+    and every language in wanted {
+      languages.position(language) is some(at) and start <= at < end
+    }
+}
+
+proof fn only_a_full_run_gives(
+  tree: Candidate,
+  subgroup: Subgroup,
+  wanted: Set<Text>,
+  start: Int,
+  end: Int,
+) {
+  require is_tightest_run(tree.languages, wanted, start, end)
+
+  spec span = subgroup.span
+  claim tree.gives(subgroup, wanted)
+    == (span.start == start and span.end == end and end - start == wanted.size)
+
+  if tree.gives(subgroup, wanted) {
+    prove wanted.has(tree.languages.key_at(span.start))
+    prove wanted.has(tree.languages.key_at(span.end - 1))
+    prove span.start == start and span.end == end
+    pigeonhole(tree.languages.keys()[start..end], language => language, wanted.keys())
+  }
+
+  if span.start == start and span.end == end {
+    pigeonhole_in_range(
+      wanted.keys(),
+      language => tree.languages.position(language) else 0,
+      start,
+      end,
+    )
+    if end - start == wanted.size {
+      prove every at in start..end { wanted.has(tree.languages.key_at(at)) }
+    }
+  }
 }
