@@ -28,8 +28,46 @@ pub fn Candidate.address_of(self, subgroup: Subgroup) -> Address {
   address.numbered(@tree, subgroup.number)
 }
 
+// The other tree has a subgroup of the same languages.
+pub spec fn Candidate.shares(self, subgroup: Subgroup, other: Candidate) -> Bool {
+  any theirs in other.subgroups {
+    subgroup.span.end <= @languages.size
+      and theirs.span.end <= other.languages.size
+      and every language in @languages { @puts(language, subgroup) == other.puts(language, theirs) }
+  }
+}
+
+spec fn Candidate.puts(self, language: Text, subgroup: Subgroup) -> Bool {
+  @languages.position(language) is some(at) and subgroup.span.has(at)
+}
+
+pub spec fn Candidate.is_outlined_by(self, outline: Outline, first: Candidate) -> Bool {
+  outline.spans == @subgroups.map(group => group.span)
+    and outline.order.size() == first.languages.size
+    and @languages == first.languages
+    and every number in 0..first.languages.size {
+      @languages.position(first.languages.key_at(number)) == outline.order.positions[number]
+    }
+}
+
+pub proof fn outlines_share_alike(
+  a: Candidate,
+  ours: Outline,
+  b: Candidate,
+  theirs: Outline,
+  first: Candidate,
+) {
+  require a.is_outlined_by(ours, first), b.is_outlined_by(theirs, first)
+  claim every subgroup in a.subgroups {
+    a.shares(subgroup, b) == theirs.has(ours.order, subgroup.span)
+  }
+}
+
 // Numbers each language by its position in `first`, which has to have the same ones.
 pub fn Candidate.outline(self, first: Candidate) -> Outline {
+  claim succeeds == (@languages == first.languages)
+  claim if succeeds { @is_outlined_by(result, first) }
+
   var numbers = List<Size>()
   for language in @languages {
     number = first.languages.position(language)

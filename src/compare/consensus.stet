@@ -7,6 +7,7 @@ import ./outline { Outline }
 import ./poll { Poll }
 import ./selection { Selection }
 import ./share { MinPercent, Share }
+import ./span { Span }
 
 // Returns a line of Newick. It reads the trees twice: to find the finalists, and to count them.
 pub fn text(edit trees: Forest, selected: Selection, min_percent: MinPercent?) -> Text {
@@ -23,24 +24,47 @@ pub fn text(edit trees: Forest, selected: Selection, min_percent: MinPercent?) -
 }
 
 // How many trees have each of the finalists' subgroups.
-type Count { finalists: Outline, having: List<Size>, total: Size = 0 }
+type Count {
+  finalists: Outline,
+  having: List<Size>,
+  total: Size = 0,
+  counted: ProofOnly<List<Outline>> = proof_only([]),
+}
+  claim @total == @counted.size and @having.size == @finalists.spans.size
+  claim every at, span in @finalists.spans { @having[at] == @trees_with(span) }
+
+spec fn Count.trees_with(self, span: Span) -> Int {
+  @counted.count(tree => tree.has(@finalists.order, span))
+}
 
 fn Count.new(take finalists: Outline) -> Count {
   Count { having: List.filled(finalists.spans.size, Size(0)), finalists }
 }
 
 fn Count.add(edit self, tree: Outline) {
+  claim @counted == old @counted + [tree] and @finalists == old @finalists
+
   for at, is_shared in @finalists.shared_with(tree) {
     if is_shared { @having[at] += 1 }
   }
 
   @total += 1
+  @counted = proof_only(@counted + [tree])
 }
 
 // There's a share for each of the outline's spans.
 data Consensus { outline: Outline, shares: List<Share> }
 
 fn Count.winners(self, min_percent: MinPercent?) -> Consensus {
+  claim result.outline.order == @finalists.order and result.shares.size == result.outline.spans.size
+  claim every at, span in result.outline.spans {
+    result.shares[at].count == @trees_with(span) and result.shares[at].total == @total
+  }
+
+  claim result.outline.spans == @finalists.spans.filter(span => {
+    2 * @trees_with(span) > @total and 100 * @trees_with(span) >= (min_percent else 0) * @total
+  })
+
   var kept = Consensus { outline: Outline { order: @finalists.order, spans: [] }, shares: [] }
   for at, span in @finalists.spans {
     share = Share { count: @having[at], total: @total }

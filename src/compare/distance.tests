@@ -6,7 +6,7 @@ import ./selection { select }
 
 with Fs, Disk, FileInfo, FileControl = FakeDisk.new()
 
-fn only_in(model: Model, tree: Int, other: Int) -> List<Address> {
+fn plain_only_in(model: Model, tree: Int, other: Int) -> List<Address> {
   theirs = plain.subgroups(model, other)
   ours = plain.subgroups(model, tree).filter((names, _) => not theirs.has(names))
   ours.values().sorted().map(number => address.numbered(tree, number))
@@ -24,7 +24,7 @@ test "distance agrees with comparing whole sets of names" (seed: u32) {
     for b in 1..=4 {
       first = select(a, a, 4).first_candidate(edit trees)
       second = select(b, b, 4).first_candidate(edit trees)
-      expect differences(first, second) == only_in(model, a, b) + only_in(model, b, a)
+      expect differences(first, second) == plain_only_in(model, a, b) + plain_only_in(model, b, a)
     }
   }
 }
