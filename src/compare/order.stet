@@ -60,8 +60,6 @@ pub proof fn only_a_full_hull_matches(order: Order, span: Span, other: Order, hu
   } by {
     prove span.has(order.positions[other.languages[there.start]])
     prove span.has(order.positions[other.languages[there.end - 1]])
-    prove hull.has(there.start) and hull.has(there.end - 1)
-    prove there.has(hull.start) and there.has(hull.end - 1)
   }
 
   if order.matches(span, other, hull) { hull_has_room(other, hull, order, span) }
@@ -82,10 +80,4 @@ proof fn hull_has_room(order: Order, span: Span, other: Order, hull: Span) {
   )
   if span.size() < hull.size() { return }
   prove every at in hull.start..hull.end { span.has(order.positions[other.languages[at]]) }
-  prove every language in 0..order.size() {
-    span.has(order.positions[language]) == hull.has(other.positions[language])
-  } by {
-    prove other.languages[other.positions[language]] == language
-    prove order.languages[order.positions[language]] == language
-  }
 }

@@ -48,13 +48,6 @@ fn subgroup_of(tree: Candidate, wanted: Set<Text>) -> Subgroup? {
 
   var start = tree.languages.size, end = 0
   for language in wanted {
-    invariant 0 <= start <= tree.languages.size and 0 <= end <= tree.languages.size
-    invariant start == tree.languages.size or wanted.has(tree.languages.key_at(start))
-    invariant end == 0 or wanted.has(tree.languages.key_at(end - 1))
-    invariant every done in wanted {
-      _rest.has(done) or (tree.languages.position(done) is some(at) and start <= at < end)
-    }
-
     position = try tree.languages.position(language)
     (start, end) = (min(start, position), max(end, position + 1))
   }
@@ -97,7 +90,6 @@ proof fn only_a_full_run_gives(
   if tree.gives(subgroup, wanted) {
     prove wanted.has(tree.languages.key_at(span.start))
     prove wanted.has(tree.languages.key_at(span.end - 1))
-    prove span.start == start and span.end == end
     pigeonhole(tree.languages.keys()[start..end], language => language, wanted.keys())
   }
 
@@ -108,8 +100,5 @@ proof fn only_a_full_run_gives(
       start,
       end,
     )
-    if end - start == wanted.size {
-      prove every at in start..end { wanted.has(tree.languages.key_at(at)) }
-    }
   }
 }
