@@ -78,6 +78,7 @@ fn Store.ask<E>(self, work: fn(edit Forest) -> Text fails E) {
   claim never uses files except [files.read, io.File.lock]
   claim forest.open.calls.size <= 1
   claim before io.with_stdout(_) { Store.read returned _ }
+  claim Console.print never called and io.write_stdout never called
 
   var answer = ""
   @read((edit trees) => answer = work(edit trees))

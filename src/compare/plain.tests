@@ -1,4 +1,4 @@
-// Comparisons as the ticket words them, on linked nodes and whole sets of names. They share no code
+// Comparisons as NOTES.md words them, on linked nodes and whole sets of names. They share no code
 // with the real ones.
 import random
 import ../forest/forest { Forest }
