@@ -52,9 +52,30 @@ A NODE is `2` for tree 2's root, `2/Tongan` for the node of that name in it, or 
 
 `--count-reads` says how many pages a command read. The exit code is 1 for a refused request, 2 for a wrong command line, and 3 for a file error or a damaged store. Those all leave the trees as they were. 4 means that a change was made, but that the disk didn't confirm it.
 
+## Comparing candidates
+
+A tree's *languages* are the names on its leaves, and a *subgroup* is all the languages at or below one node. Child order, inner names and unnamed leaves don't matter.
+
+    $ famtree candidates init
+    $ echo '((Tongan,Niuean),(Samoan,Māori)); (((Niuean,Tongan),Samoan),Māori); (Tongan,(Niuean,(Māori,Samoan)));' | famtree candidates add -
+    added trees 1 to 3
+    $ famtree candidates support Tongan Niuean
+    support: 2 of 3 (66%)
+    left out: 0
+    $ famtree candidates consensus
+    ((Māori,Samoan)66,(Niuean,Tongan)66);
+    $ famtree candidates distance 1 2
+    distance: 2
+    1:6
+    2:5
+
+`support` and `consensus` use every tree, or those from `--from N` to `--to N`. `support` leaves out the trees that lack one of its languages, while `consensus` and `distance` need trees of the same languages. A tree that has one language on two leaves is refused, if it's selected. The consensus names each inner node but the root with its percentage, rounded down.
+
 ## How it works
 
 The shape and the names are two B+ trees that are indexed by position (ropes), in one file of 4 KB pages. The nth name belongs to the nth closing parenthesis. Each link in a shape's branch page records the opens, the closes and the lowest depth below it, so a search can pass over it unread. A change writes its pages to a journal, commits by renaming that, and then copies them into place.
+
+A comparison reads the selected trees one at a time. `consensus` reads them twice: a majority vote narrows their subgroups to one tree's worth of finalists, and then those are counted. Subgroups are compared exactly, and never by a fingerprint.
 
 | Where | What |
 |-|-|
@@ -62,6 +83,7 @@ The shape and the names are two B+ trees that are indexed by position (ropes), i
 | src/shape | Packed parentheses, depth summaries, and the rule for moves |
 | src/rope | Cutting and joining ropes |
 | src/pages | Checksums, free pages and the journal |
+| src/compare | Support, consensus and distance |
 | src/tokens.stet | What it means, in a claim, for a name to be with its node |
 
 These were measured on a four-core machine, with the file cached. None of these took over 25 MB.
@@ -73,6 +95,14 @@ These were measured on a four-core machine, with the file cached. None of these 
 | Adding it, and printing it | 14 s and 5 s | 30 s and 19 s |
 | A common ancestor | 10 pages read | 10 pages read |
 | A batch of 20,000 random moves | 10 s, leaving 2.02 bits per node | 9 s, leaving 2.23 |
+
+So were these comparisons, with names of about 25 bytes.
+
+| | 20,000 trees of 1,200 languages, alike or random | Three trees of 100,000 languages, up to 20 million deep |
+|-|-|-|
+| `support` | 4 s and 13 MB | 1 s and 34 MB |
+| `consensus` | 17 s and 13 MB | 1 s and 73 MB |
+| `distance` | 23 pages read | 1 s and 65 MB |
 
 ## What's proved
 
@@ -92,6 +122,15 @@ A forest is *intact* if every summary in its pages is true, its parentheses bala
 **Reading**
 - In the walk behind `print`, `find` and `show`, each parenthesis that's visited is the one stored at that position, and a closing one comes with its own node's name.
 
+**Comparisons**
+- A comparison writes no file, opens the store at most once, and prints nothing unless it has worked out its whole answer.
+- `--from` and `--to` are accepted just when they give one or more of the store's trees, and then give that range.
+- The rest start from each tree's languages and subgroups. Working those out from its nodes is only tested.
+- `support` finds a subgroup in a tree just when one has exactly the named languages. Adding up the trees is only tested.
+- Two trees have a distance just when they have the same languages, and at least one. It lists exactly the subgroups that only one of them has, with the first tree's first.
+- `consensus` counts each finalist in just the trees that have it, and keeps it just when enough do. That every subgroup with a majority is a finalist is only tested.
+- A percentage is the exact share, rounded down.
+
 **Pages and the journal**
 - A depth summary's bytes read back as the same summary, however large its counts are.
 - When contents are shared among pages, the loads add up, none overflows, and all but the last are four fifths of a page or more.
@@ -110,4 +149,6 @@ A forest is *intact* if every summary in its pages is true, its parentheses bala
 - That commands which run at once act as if they took turns.
 - That Newick text is parsed to the right trees and names, and that all of it is printed back as it was read.
 - That a command passes the engine the nodes that its addresses mean, that `find` and `3/NAME` pick the right nodes out of the walk, and that it prints the addresses and depths which were worked out.
+- That `support`, `consensus` and `distance` as a whole agree with plain counting of sets of names, and with each other's percentages, and that reordering trees or children changes no consensus. That takes in the majority vote and the consensus's text.
+- That a comparison sees all of a change or none, reports each damaged page that it reads, reads few pages for a few trees, and takes under a minute at the sizes above. Its memory was measured by hand.
 - That pages stay four fifths full, which holds a large shape to about 2.5 bits per node at worst. That's checked after each kind of edit, and measured after thousands of moves, deletes, groups and ungroups. It doesn't count freed pages, which stay in the file.
