@@ -84,10 +84,11 @@ fn Consensus.newick(self, names: [Text]) -> Text {
   var opening = List.filled(names.size, 0)
   for span in spans { opening[span.start] += 1 }
 
+  var closing_order = List.filled_by(spans.size, at => at)
+  closing_order.sort_by(at => (spans[at].end, spans[at].size()))
+
   var printer = newick.Printer()
-  for at in List
-      .filled_by(spans.size, at => at)
-      .sorted_by(at => (spans[at].end, spans[at].size())) {
+  for at in closing_order {
     span = spans[at]
     if span.size() == 1 {
       for _ in 0..opening[span.start] { printer.open_node() }
