@@ -1,19 +1,20 @@
 # Notes
 
 ## Open questions
-- `distance` "requires the same languages, as `consensus` does". That's taken to include "at least one", so two trees with no languages are refused. Should their distance be 0?
+None.
 
 ## Rules that must always hold
 1. The parentheses balance, after any change and after any kill.
 2. Every name stays with its node, after any change and after any kill.
-3. A change happens whole or not at all, and one that was reported as done is never lost.
-4. A move into a node's own descendants is refused, and changes nothing.
+3. A change happens whole or not at all, even if it's killed, and one that was reported as done is never lost.
+4. A move into a node's own descendants is refused, and changes nothing. So is a swap of a node with one of its descendants, in either order.
 5. A search skips a page only when its depth summary proves that the answer can't be there.
 6. A tree prints back as it was stored, and a damaged page is reported and never printed as a tree.
 7. The shape takes about two bits per node, however much the trees are rearranged.
 8. A subgroup is in the consensus exactly when enough selected trees have it, with the percentage that `support` gives it.
 9. Reordering the selected trees, or any node's children, changes no count, distance or consensus.
 10. A comparison changes nothing, answers for one committed state of the store, and reports a damaged page that it reads instead of answering.
+11. A swap gains and loses no node or tree.
 
 ## Other rules
 - Newick is the text form. Names are kept in the order of the closing parentheses, which is where Newick writes them.
@@ -25,6 +26,8 @@
 - Newick comments and spacing aren't kept. A lone `;` is a tree of one unnamed node.
 - A move or a deletion leaves the old parent in place, even with one child or none.
 - Moving a node before or after a root makes it a tree. Moving it before or after itself changes nothing. Ungrouping a root makes each child a tree.
+- A swap gives each node the other's parent and position, and a root's place is its tree's number. Both addresses mean the nodes as they stood before it. Swapping a node with itself succeeds, changes nothing, and counts as a change in a batch.
+- A move or a swap of branches that are given by number reads and writes only a few pages, however large they are.
 - A batch's lines are quoted as in a shell, and `#` starts a comment. A change can't run on to a second line. Each line sees the numbering that the lines before it left. If one is refused, none is made.
 - Readers share a store, and a change waits until it has the store alone, with no timeout. `print` holds the store until its output has been read, so a loop that reads a long print mustn't change that store as it goes. `add` and `batch` read a pipe to its end first, so they can be fed by `print`.
 - If a committed change can't be copied out of the journal, as on a full disk, the command warns and succeeds. Readers see the change, and the next writer finishes the copy. So a backup has to take the whole folder.
@@ -39,5 +42,5 @@
 - A selected tree with one language on two leaves is refused, even if `support` would have left it out. Trees are read in order, and the first fault is the one that's named. Trees that aren't selected never matter.
 - `support` counts only among the trees that have all the named languages, and refuses if there are none. It then names the first of those typed that no selected tree has, if there is one. `--list` prints nothing if no tree supports them.
 - `consensus` keeps the subgroups of more than half of the selected trees, and `--min P` also requires at least P percent. Both compare exact counts, and only the printed percentage is rounded down. So 101 of 201 is kept and named 50, but `--min 51` drops it.
-- `consensus` and `distance` require that the selected trees have the same languages, and at least one. `distance` may be given one tree twice.
+- `consensus` and `distance` require that the selected trees have the same languages, and at least one, so `distance` refuses two trees that have none. It may be given one tree twice.
 - Each comparison takes under a minute and 200 MB on 20,000 trees of 1,200 languages, and on three of 100,000, however deep they are and however little they agree. It reads only the pages of the selected trees, and those on the way to them.
