@@ -94,6 +94,32 @@ pub fn Forest.move(edit self, node: Node, placement: Placement, target: Node) ->
   @relocate(node, at)
 }
 
+// Returns the two nodes' new positions, in the order that they were given.
+fn Forest.exchange(edit self, left: Node, right: Node) -> (Node, Node) {
+  require left.end <= right.start
+
+  left_length = left.end - left.start
+  @splice((edit whole, edit pages) => {
+    right_branch = whole.cut_out(edit pages, right.start, right.end)
+    left_branch = whole.cut_out(edit pages, left.start, left.end)
+    whole.insert(edit pages, right.start - left_length, left_branch)
+    whole.insert(edit pages, left.start, right_branch)
+  })
+
+  new_left = Node { start: right.end - left_length, end: right.end }
+  new_right = Node { start: left.start, end: left.start + right.end - right.start }
+  (new_left, new_right)
+}
+
+// Two nodes trade places, each with all that's below it. Returns where `a` is now, and then `b`.
+pub fn Forest.swap(edit self, a: Node, b: Node) -> (Node, Node) {
+  if a == b { return (a, b) }
+  if a.end <= b.start { return @exchange(a, b) }
+  if b.end > a.start { fail WouldCycle {} }  // Two nodes overlap only if one is below the other.
+  (new_b, new_a) = @exchange(b, a)
+  (new_a, new_b)
+}
+
 // Cuts a branch off, and keeps it as the forest's last tree.
 pub fn Forest.prune(edit self, node: Node) -> Node {
   spec before = (old self).tokens()

@@ -163,18 +163,30 @@ test "a check finds a false summary, and a lost page" {
   expect checked_usage() fails Damaged { problem: "a page is lost, or is used twice" }
 }
 
-type Action = move(Placement) | prune | delete | rename | group | ungroup
+type Action = move(Placement) | swap | prune | delete | rename | group | ungroup
 
 const actions: List<Action> = [
   :move(:under),
   :move(:before),
   :move(:after),
+  :swap,
   :prune,
   :delete,
   :rename,
   :group,
   :ungroup,
 ]
+
+fn swap_in_both(edit forest: Forest, edit plain: Model, a: Int, b: Int) {
+  (first, second) = (forest.node_for(plain, a), forest.node_for(plain, b))
+  if a != b and (plain.lineage(a).has(b) or plain.lineage(b).has(a)) {
+    expect forest.swap(first, second) fails WouldCycle {}
+    return
+  }
+
+  plain.swap(a, b)
+  expect forest.swap(first, second) == (forest.node_for(plain, a), forest.node_for(plain, b))
+}
 
 // Does the same to both, at random nodes.
 fn act(edit forest: Forest, edit plain: Model, edit rng: random.Rng, action: Action) {
@@ -205,6 +217,10 @@ fn act(edit forest: Forest, edit plain: Model, edit rng: random.Rng, action: Act
       }
 
       expect forest.move(node, placement, anchor) == forest.node_for(plain, id)
+    }
+    :swap => {
+      other = plain.random_node(edit rng) else return
+      swap_in_both(edit forest, edit plain, id, rng.choice(plain.lineage(other)) else return)
     }
     :prune => {
       plain.detach(id)
@@ -266,6 +282,39 @@ test "edits agree with relinking plain nodes" (seed: u32, is_tall: Bool) {
     expect stored_text() == plain.text()
     expect checked_usage() succeeds
   }
+}
+
+test "every pair of nodes in a small forest swaps as plain nodes do" (seed: u32) {
+  var rng = random.new(seed)
+  var plain = random_model(edit rng, 8)
+  new_store(plain.text())
+  for a in 1..=8 {
+    for b in 1..=8 {
+      // The second swap undoes the first, so that each pair starts from the same forest.
+      for _ in 0..2 {
+        change("store", (edit forest) => swap_in_both(edit forest, edit plain, a, b))
+        expect stored_text() == plain.text()
+      }
+    }
+  }
+
+  expect checked_usage() succeeds
+}
+
+test "swaps of large branches agree with plain nodes, and keep pages full" (seed: u32) {
+  var rng = random.new(seed)
+  var plain = random_model(edit rng, tall)
+  new_store(plain.text())
+  change(
+    "store",
+    (edit forest) => for _ in 0..20 {
+      act(edit forest, edit plain, edit rng, :swap)
+      forest.expect_full_pages()
+    },
+  )
+
+  expect stored_text() == plain.text()
+  expect checked_usage() succeeds
 }
 
 test "pages stay full as deletes or ungroups thin a forest out, and as groups crowd it" {
@@ -342,6 +391,22 @@ fn expect_old_or_new(
 test "a power cut or a failed write at any step of a move leaves the old forest or the new" {
   new_store(before_move)
   expect_old_or_new(before_move, after_move, 50, move_large_branch)
+}
+
+// Swaps the first tree's first half with the whole second tree.
+fn swap_large_branches() {
+  change("store", (edit forest) => {
+    (first, second) = (forest.tree(1) else return, forest.tree(2) else return)
+    branch = forest.numbered(first, first.size() / 2) else return
+    _ = forest.swap(branch, second)
+  })
+}
+
+const after_swap = "(({leaves})d,({leaves})b)c;\n({leaves})a;\n"
+
+test "a power cut or a failed write at any step of a swap leaves the old forest or the new" {
+  new_store(before_move)
+  expect_old_or_new(before_move, after_swap, 50, swap_large_branches)
 }
 
 const long_tree = "{"x".repeat(2000)};\n"

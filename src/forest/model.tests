@@ -99,6 +99,16 @@ pub fn Model.attach(edit self, id: Int, parent: Int, index: Int) {
   @nodes[parent].children.insert(index, id)
 }
 
+// Each takes the other's parent, and its position among that parent's children.
+pub fn Model.swap(edit self, a: Int, b: Int) {
+  (a_parent, a_order) = (@nodes[a].parent, @birth_order(a))
+  (b_parent, b_order) = (@nodes[b].parent, @birth_order(b))
+  @nodes[a_parent].children[a_order] = b
+  @nodes[b_parent].children[b_order] = a
+  @nodes[a].parent = b_parent
+  @nodes[b].parent = a_parent
+}
+
 // Returns the new parent.
 pub fn Model.group(edit self, id: Int, name: Str) -> Int {
   added = @nodes.size
