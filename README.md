@@ -42,6 +42,7 @@ A NODE is `2` for tree 2's root, `2/Tongan` for the node of that name in it, or 
 | `consensus` | Prints the tree of the subgroups that more than half of the trees have. `--min P` also requires P percent |
 | `distance TREE TREE` | Counts the subgroups that only one of two trees has, and lists their addresses |
 | `change move NODE under\|before\|after NODE` | Regrafts a branch as a last child or as a sibling, in any tree |
+| `change swap NODE NODE` | Lets two branches trade places, in any trees, and prints their new addresses. A root's place is its tree's number. It's refused if one is below the other |
 | `change prune NODE` | Cuts a branch off, and keeps it as the last tree |
 | `change delete NODE` | Removes a branch or a tree |
 | `change rename NODE NAME` | Sets a name |

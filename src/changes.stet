@@ -10,6 +10,7 @@ import ./typed_name { TypedName }
 
 pub type Change =
   | move(node: Address, placement: Placement, target: Address)  // put it under, before or after
+  | swap(node: Address, other: Address)  // let two branches trade places
   | prune(node: Address)  // cut a branch off, and keep it as the last tree
   | delete(node: Address)  // remove a branch, or a whole tree
   | rename(node: Address, name: TypedName)  // set a node's name
@@ -27,6 +28,11 @@ pub fn Change.apply(self, edit trees: Forest) -> Text {
       (node, anchor) = (wanted.resolve(edit trees), target.resolve(edit trees))
       moved = trees.move(node, placement, anchor)
       "moved to {address.of_node(edit trees, moved)}"
+    }
+    :swap(wanted, other) => {
+      (a, b) = (wanted.resolve(edit trees), other.resolve(edit trees))
+      (new_a, new_b) = trees.swap(a, b)
+      "swapped to {address.of_node(edit trees, new_a)} and {address.of_node(edit trees, new_b)}"
     }
     :prune(wanted) => {
       pruned = trees.prune(wanted.resolve(edit trees))

@@ -171,6 +171,61 @@ test "a move into a node's own descendants is refused" with scenarios {
   )
 }
 
+test "branches and roots trade places, one swap at a time or in a batch" with scenarios {
+  tree = "((Samoan,(Māori,Hawaiian)Eastern)Nuclear,(Tongan,Niuean)Tongic)Polynesian;\n"
+  with_trees("{tree}{tree}(Fijian,Rotuman)Central;\n", () => {
+    expect output_of("change swap 2/Eastern 2/Tongan") == "swapped to 2:6 and 2:2\n"
+    expect output_of("change swap 3 1:1") == "swapped to 1:3 and 3:1\n"
+    expect output_of("change swap 1/Niuean 1:9") == "swapped to 1:9 and 1:9\n"
+    expect output_of("batch -", "swap 1/Tongic 1/Nuclear\nswap 2 3\nswap 3/Samoan 1/Eastern\n")
+      == "made 3 changes\n"
+    expect_failure(
+      "batch -",
+      1,
+      "line 2: there's no node 2/Nobody",
+      input: "swap 1 2\nswap 2/Tongan 2/Nobody\n",
+    )
+    expect output_of("print").lines() == [
+      "((Tongan,Niuean)Tongic,((Fijian,Rotuman)Central,Samoan)Nuclear)Polynesian;", "Samoan;",
+      "(((Māori,Hawaiian)Eastern,Tongan)Nuclear,((Māori,Hawaiian)Eastern,Niuean)Tongic)Polynesian;",
+    ]
+  })
+}
+
+test "swapping two roots exchanges their trees' numbers" with scenarios {
+  with_store(() => {
+    expect output_of("change swap 1 2") == "swapped to 2:9 and 1:6\n"
+    expect output_of("print") == "{malaita}{polynesian}"
+  })
+}
+
+test "swapping a node with itself changes nothing" with scenarios {
+  with_store(() => {
+    before = read_file_bytes("s/pages")
+    expect output_of("change swap 1/Eastern 1:4") == "swapped to 1:4 and 1:4\n"
+    expect output_of("batch -", "swap 2 2/Malaita") == "made 1 change\n"
+    expect read_file_bytes("s/pages") == before
+  })
+}
+
+test "a swap needs two nodes, neither of which is below the other" with scenarios {
+  with_store(() => {
+    for pair in ["1/Nuclear 1/Samoan", "1/Hawaiʻi 1/Nuclear", "1 1/Tongic", "2/Kwaio 2"] {
+      expect_failure("change swap {pair}", 1, "a node can't move into its own subtree")
+    }
+
+    for pair in ["1 3", "3 1", "3 3"] {
+      expect_failure("change swap {pair}", 1, "there's no node 3")
+    }
+
+    for nodes in ["1", "1 2 1", "1 Lau"] {
+      expect run_command("s change swap {nodes}").exit_code == 2
+    }
+
+    expect run_command("s change --help").stdout.contains("swap NODE OTHER")
+  })
+}
+
 const swap_script = """
   # Is Samoan closer to Niuean than Tongan is?
   move 1/Samoan before 1/Tongan
@@ -198,6 +253,7 @@ test "a batch's line may end with an escaped space" with scenarios {
 test "one refused line undoes its whole batch" with scenarios {
   (line, reason) = each(
     ("move 1 under 1/Samoan", "a node can't move into its own subtree"),
+    ("swap 1/Samoan 1", "a node can't move into its own subtree"),
     ("prune 3", "there's no node 3"),
     ("delete 2/Sa'a", "a quote is left open"),
     ("print 1", "unknown command print"),
@@ -376,6 +432,7 @@ table Concurrent | arguments: Str {
   add            | "s add samples"
   move           | "s change move 1/Nuclear under 1/Tongic"
   reverse_move   | "s change move 1/Tongic under 1/Nuclear"
+  swap           | "s change swap 1/Tongic 2"
 }
 
 test "two commands at once act as if one ran after the other" (
@@ -456,6 +513,13 @@ test "whatever fails, a move happens whole or not at all" with scenarios {
   with_store(() => {
     _ = output_of("add -", samples.repeat(120))
     check_all_or_nothing("s change move 1/Nuclear under 200", reads: ["s print", "s check"])
+  })
+}
+
+test "whatever fails, a swap happens whole or not at all" with scenarios {
+  with_store(() => {
+    _ = output_of("add -", samples.repeat(120))
+    check_all_or_nothing("s change swap 1/Nuclear 200", reads: ["s print", "s check"])
   })
 }
 
