@@ -53,6 +53,31 @@ def shuffle_many_trees():
     assert bits_per_node("many") < 2.55
 
 
+def swap_among_many_trees():
+    """Swaps whole trees, and the branches that are their roots' only children."""
+    shapes = [random_tree([""] * 100) for _ in range(100)]
+    branches = [f"{rng.choice(shapes)}Branch{number}" for number in range(20_000)]
+    roots = [f"Root{number}" for number in range(len(branches))]
+
+    def text():
+        return "".join(f"({branch}){root};\n" for branch, root in zip(branches, roots))
+
+    new_store("swapped", text())
+    script = ""
+    for _ in range(5000):
+        a, b = rng.sample(range(len(roots)), 2)
+        branches[a], branches[b] = branches[b], branches[a]
+        if rng.random() < 0.5:
+            script += f"swap {a + 1}:199 {b + 1}:199\n"
+        else:
+            roots[a], roots[b] = roots[b], roots[a]
+            script += f"swap {a + 1} {b + 1}\n"
+    famtree("swapped batch -", script)
+
+    assert famtree("swapped print")[0] == text()
+    assert bits_per_node("swapped") < 2.55
+
+
 def thin_out_and_regroup():
     """Scatters each kind of edit over every page, and measures the shape after each."""
     shapes = [random_tree([""] * 100) for _ in range(100)]
@@ -91,6 +116,45 @@ def regraft_a_huge_tree():
     assert bits_per_node("huge") < 2.05
 
 
+def stored_pages(store):
+    with open(f"{store}/pages", "rb") as file:
+        return set(enumerate(iter(lambda: file.read(4096), b"")))
+
+
+def swap_huge_branches():
+    """Both the shape and the names of each branch fill over a thousand pages."""
+    def branch(name, copies):
+        leaves = [f"{name}{number}" if number % 10 == 0 else "" for number in range(50_000)]
+        twig = random_tree(leaves)
+        return f"({','.join([twig] * copies)}){name}", copies * 99_999 + 1
+
+    (west, west_size), (east, east_size) = branch("West", 200), branch("East", 300)
+    new_store("traded", f"(a,{west},b,{east},c)Oceanic;\nFijian;\n")
+
+    def swap(nodes, new_addresses, new_text):
+        before = stored_pages("traded")
+        answer, reads = famtree(f"traded change swap {nodes}")
+        writes = len(stored_pages("traded") - before)
+        assert answer == f"swapped to {new_addresses}\n"
+        assert reads <= 50 and writes <= 50
+        assert famtree("traded print")[0] == new_text
+
+    last = west_size + east_size + 2
+    swap(
+        f"1:{west_size + 1} 1:{last}",
+        f"1:{last} and 1:{east_size + 1}",
+        f"(a,{east},b,{west},c)Oceanic;\nFijian;\n",
+    )
+    swap(
+        f"2 1:{east_size + 1}",
+        f"1:2 and 2:{east_size}",
+        f"(a,Fijian,b,{west},c)Oceanic;\n{east};\n",
+    )
+    assert bits_per_node("traded") < 2.05
+
+
 shuffle_many_trees()
+swap_among_many_trees()
 thin_out_and_regroup()
 regraft_a_huge_tree()
+swap_huge_branches()
