@@ -98,6 +98,22 @@ pub fn Forest.move(edit self, node: Node, placement: Placement, target: Node) ->
 fn Forest.exchange(edit self, left: Node, right: Node) -> (Node, Node) {
   require left.end <= right.start
 
+  spec before = (old self).tokens()
+  claim if succeeds and @pages.is_faithful and (old self).has(left) and (old self).has(right) {
+    @holds(exchanged(before, left, right))
+      and @has(result.0)
+      and @has(result.1)
+      and is_permutation(@tokens(), before)
+      and visits(@parens(), 0) == visits((old self).parens(), 0)
+  }
+
+  claim if succeeds {
+    result.0.start == right.end - (left.end - left.start)
+      and result.0.end == right.end
+      and result.1.start == left.start
+      and result.1.end == left.start + right.end - right.start
+  }
+
   left_length = left.end - left.start
   @splice((edit whole, edit pages) => {
     right_branch = whole.cut_out(edit pages, right.start, right.end)
@@ -108,11 +124,46 @@ fn Forest.exchange(edit self, left: Node, right: Node) -> (Node, Node) {
 
   new_left = Node { start: right.end - left_length, end: right.end }
   new_right = Node { start: left.start, end: left.start + right.end - right.start }
+  proof if @pages.is_faithful and (old self).has(left) and (old self).has(right) {
+    prove @tokens() == exchanged(before, left, right)
+    prove @parens() == exchanged((old self).parens(), left, right)
+    nodes.exchanges_keep_balance((old self).parens(), left, right, new_left, new_right)
+    nodes.exchanges_keep_trees((old self).parens(), left, right)
+    nodes.exchanges_lose_nothing(before, left, right)
+  }
+
   (new_left, new_right)
 }
 
 // Two nodes trade places, each with all that's below it. Returns where `a` is now, and then `b`.
 pub fn Forest.swap(edit self, a: Node, b: Node) -> (Node, Node) {
+  spec is_nested = a.descends_from(b) or b.descends_from(a)
+  spec had_both = (old self).has(a) and (old self).has(b)
+  claim if had_both { (fails WouldCycle) == is_nested }
+  claim if had_both and is_nested { stretch.take_apart never called }
+  claim if a == b { succeeds and result == (a, b) and identical(self, old self) }
+
+  spec before = (old self).tokens()
+  claim if succeeds and @pages.is_faithful and had_both {
+    @has(result.0)
+      and @has(result.1)
+      and @tokens()[result.0.start..result.0.end] == before[a.start..a.end]
+      and @tokens()[result.1.start..result.1.end] == before[b.start..b.end]
+      and if a.end <= b.start {
+        @holds(exchanged(before, a, b)) and result.0.end == b.end and result.1.start == a.start
+      } else if b.end <= a.start {
+        @holds(exchanged(before, b, a)) and result.0.start == b.start and result.1.end == a.end
+      } else {
+        @holds(before)
+      }
+  }
+
+  // No node, name or tree is gained or lost.
+  claim if succeeds and @pages.is_faithful and had_both {
+    is_permutation(@tokens(), before) and visits(@parens(), 0) == visits((old self).parens(), 0)
+  }
+
+  proof if had_both { nodes.nodes_nest(@parens(), a, b) }
   if a == b { return (a, b) }
   if a.end <= b.start { return @exchange(a, b) }
   if b.end > a.start { fail WouldCycle {} }  // Two nodes overlap only if one is below the other.

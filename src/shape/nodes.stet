@@ -1,5 +1,5 @@
 // Nodes as runs of parentheses, and the rule for where one may move.
-import ./summary { Paren, balances, depth }
+import ./summary { Paren, balances, depth, visits }
 
 // A node is the run from its opening parenthesis to just after its closing one. Any edit to the
 // forest makes it stale.
@@ -98,6 +98,104 @@ pub proof fn moves_keep_balance(forest: [Paren], node: Node, at: Int, moved: Nod
     depth(spliced(forest, node, at)[..end])
       == depth(rest[..at]) + depth(forest[..end - at + node.start]) - depth(forest[..node.start])
   }
+}
+
+// Two nodes overlap only if they're the same, or one is below the other.
+pub proof fn nodes_nest(forest: [Paren], a: Node, b: Node) {
+  require a.is_in(forest), b.is_in(forest)
+  claim a.end <= b.start or b.end <= a.start or a == b or a.descends_from(b) or b.descends_from(a)
+}
+
+pub spec fn exchanged<T: Exact>(forest: [T], left: Node, right: Node) -> [T] {
+  require left.start <= left.end <= right.start <= right.end <= forest.size
+
+  forest[..left.start]
+    + forest[right.start..right.end]
+    + forest[left.end..right.start]
+    + forest[left.start..left.end]
+    + forest[right.end..]
+}
+
+pub proof fn exchanges_lose_nothing<T: Exact>(forest: [T], left: Node, right: Node) {
+  require left.start <= left.end <= right.start <= right.end <= forest.size
+  claim is_permutation(exchanged(forest, left, right), forest)
+}
+
+// The parentheses still balance, and each run is still a node.
+pub proof fn exchanges_keep_balance(
+  forest: [Paren],
+  left: Node,
+  right: Node,
+  new_left: Node,
+  new_right: Node,
+) {
+  require balances(forest), left.is_in(forest), right.is_in(forest), left.end <= right.start
+  require new_left.start == right.end - (left.end - left.start), new_left.end == right.end
+  require new_right.start == left.start, new_right.end == left.start + right.end - right.start
+
+  spec whole = exchanged(forest, left, right)
+  claim balances(whole) and new_left.is_in(whole) and new_right.is_in(whole)
+
+  climb = left.depth_in(forest) - right.depth_in(forest)
+  prove every end in 0..=left.start { depth(whole[..end]) == depth(forest[..end]) }
+  prove every end in new_right.start..=new_right.end {
+    depth(whole[..end]) == depth(forest[..end - new_right.start + right.start]) + climb
+  }
+
+  prove every end in new_right.end..=new_left.start {
+    depth(whole[..end]) == depth(forest[..end - new_right.end + left.end])
+  }
+
+  prove every end in new_left.start..=new_left.end {
+    depth(whole[..end]) == depth(forest[..end - new_left.start + left.start]) - climb
+  }
+
+  prove every end in right.end..=whole.size { depth(whole[..end]) == depth(forest[..end]) }
+}
+
+// A node's run comes back down only at its end.
+proof fn node_ends_once(forest: [Paren], node: Node, level: Int) {
+  require node.is_in(forest), level <= 0
+  claim visits(forest[node.start..node.end], level) == if level == 0 { 1 } else { 0 }
+
+  inside = forest[node.start + 1..node.end - 1]
+  node_has_own_pair(forest, node)
+  prove every end in 0..=inside.size {
+    depth(inside[..end]) == depth(forest[..node.start + 1 + end]) - depth(forest[..node.start]) - 1
+  }
+
+  summary.no_visits_below_lowest(inside, level - 1)
+  summary.visits_of_joined([:open], inside, level)
+  prove forest[node.start..node.end - 1] == [Paren.open] + inside
+}
+
+// Putting a node's run into a gap adds a tree just if the gap is between trees.
+proof fn graft_counts(front: [Paren], forest: [Paren], node: Node, back: [Paren]) {
+  require node.is_in(forest), depth(front) >= 0
+  claim visits(front + forest[node.start..node.end] + back, 0)
+    == visits(front + back, 0) + if depth(front) == 0 { 1 } else { 0 }
+
+  branch = forest[node.start..node.end]
+  node_ends_once(forest, node, -depth(front))
+  summary.visits_of_joined(front, branch, 0)
+  summary.visits_of_joined(front + branch, back, 0)
+  summary.visits_of_joined(front, back, 0)
+}
+
+pub proof fn exchanges_keep_trees(forest: [Paren], left: Node, right: Node) {
+  require balances(forest), left.is_in(forest), right.is_in(forest), left.end <= right.start
+  claim visits(exchanged(forest, left, right), 0) == visits(forest, 0)
+
+  (front, between, back) =
+    (forest[..left.start], forest[left.end..right.start], forest[right.end..])
+  (left_run, right_run) = (forest[left.start..left.end], forest[right.start..right.end])
+
+  // Take both runs out, and put each back in the other's gap.
+  prove forest == front + left_run + (between + right_run + back)
+  graft_counts(front, forest, left, between + right_run + back)
+  graft_counts(front + between, forest, right, back)
+  graft_counts(front + between, forest, left, back)
+  graft_counts(front, forest, right, between + left_run + back)
 }
 
 // A node's run starts with its own opening parenthesis, and ends with its closing one.
