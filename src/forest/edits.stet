@@ -163,7 +163,6 @@ pub fn Forest.swap(edit self, a: Node, b: Node) -> (Node, Node) {
     is_permutation(@tokens(), before) and visits(@parens(), 0) == visits((old self).parens(), 0)
   }
 
-  proof if had_both { nodes.nodes_nest(@parens(), a, b) }
   if a == b { return (a, b) }
   if a.end <= b.start { return @exchange(a, b) }
   if b.end > a.start { fail WouldCycle {} }  // Two nodes overlap only if one is below the other.

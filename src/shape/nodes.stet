@@ -100,12 +100,6 @@ pub proof fn moves_keep_balance(forest: [Paren], node: Node, at: Int, moved: Nod
   }
 }
 
-// Two nodes overlap only if they're the same, or one is below the other.
-pub proof fn nodes_nest(forest: [Paren], a: Node, b: Node) {
-  require a.is_in(forest), b.is_in(forest)
-  claim a.end <= b.start or b.end <= a.start or a == b or a.descends_from(b) or b.descends_from(a)
-}
-
 pub spec fn exchanged<T: Exact>(forest: [T], left: Node, right: Node) -> [T] {
   require left.start <= left.end <= right.start <= right.end <= forest.size
 
@@ -160,13 +154,8 @@ proof fn node_ends_once(forest: [Paren], node: Node, level: Int) {
 
   inside = forest[node.start + 1..node.end - 1]
   node_has_own_pair(forest, node)
-  prove every end in 0..=inside.size {
-    depth(inside[..end]) == depth(forest[..node.start + 1 + end]) - depth(forest[..node.start]) - 1
-  }
-
   summary.no_visits_below_lowest(inside, level - 1)
   summary.visits_of_joined([:open], inside, level)
-  prove forest[node.start..node.end - 1] == [Paren.open] + inside
 }
 
 // Putting a node's run into a gap adds a tree just if the gap is between trees.
@@ -178,8 +167,6 @@ proof fn graft_counts(front: [Paren], forest: [Paren], node: Node, back: [Paren]
   branch = forest[node.start..node.end]
   node_ends_once(forest, node, -depth(front))
   summary.visits_of_joined(front, branch, 0)
-  summary.visits_of_joined(front + branch, back, 0)
-  summary.visits_of_joined(front, back, 0)
 }
 
 pub proof fn exchanges_keep_trees(forest: [Paren], left: Node, right: Node) {
