@@ -1,6 +1,6 @@
 # famtree
 
-A paged store for huge family trees, and a command that drives it. It keeps a forest's shape as packed parentheses, at about two bits per node, and moves a branch of any size by cutting and joining a few pages.
+A paged store for huge family trees, and a command that drives it. It keeps a forest's shape as packed parentheses, at about two bits per node, and moves or swaps branches of any size by cutting and joining a few pages.
 
 ## Using it
 
@@ -27,6 +27,10 @@ Trees go in and come out as [Newick](https://en.wikipedia.org/wiki/Newick_format
     nodes: 6
     $ famtree pacific change move 2/Tongic under 2/Māori
     famtree: a node can't move into its own subtree
+    $ famtree pacific change swap 1/Eastern 1/Tongan
+    swapped to 1:6 and 1:2
+    $ famtree pacific print 1
+    ((Samoan,Tongan)Nuclear,((Māori,Hawaiian)Eastern,Niuean)Tongic)Polynesian;
 
 A NODE is `2` for tree 2's root, `2/Tongan` for the node of that name in it, or `2:3` for its third node, counting in the order that names are printed. Numbers are positions, so changes renumber nodes and trees.
 
@@ -81,7 +85,7 @@ A comparison reads the selected trees one at a time. `consensus` reads them twic
 | Where | What |
 |-|-|
 | src/forest | The engine: opening, searching, editing and checking a forest |
-| src/shape | Packed parentheses, depth summaries, and the rule for moves |
+| src/shape | Packed parentheses, depth summaries, and the rules for moves and swaps |
 | src/rope | Cutting and joining ropes |
 | src/pages | Checksums, free pages and the journal |
 | src/compare | Support, consensus and distance |
@@ -111,8 +115,9 @@ A forest is *intact* if every summary in its pages is true, its parentheses bala
 
 **Changes**
 - An import, a change or a batch leaves the forest intact. So the parentheses balance, and the summaries in leaf and branch pages are true.
-- Every name stays with its node. A move, prune, delete, rename, group or ungroup leaves exactly the intended splice of the parentheses, with each closing one still carrying its name. That's proved of the code that cuts and joins pages, down to the packed bits and bytes.
+- Every name stays with its node. A move, swap, prune, delete, rename, group or ungroup leaves exactly the intended splice of the parentheses, with each closing one still carrying its name. That's proved of the code that cuts and joins pages, down to the packed bits and bytes.
 - A move is refused as a cycle just when it would put a node below itself. A move into a descendant is refused before anything is cut.
+- A swap gains and loses no node, name or tree, and swapping a node with itself leaves the forest as it was. It's refused as a cycle just when one node is below the other, and before anything is cut.
 - An import leaves the trees that were there as they were.
 
 **Searches**
@@ -147,9 +152,10 @@ A forest is *intact* if every summary in its pages is true, its parentheses bala
 
 - What the proofs suppose: that pages and roots read back as they were written. That takes in their encoding, the cache, and that no page leaks or is given out twice.
 - That a change is whole or absent after a kill, a power cut or a failing disk, so that the next command opens an intact forest. That's simulated at each file operation, also in a change that reuses the stored free list, and with more cuts during recovery. It's tried with real kills too.
+- That a move of a huge branch reads only a few pages, and that a swap of two reads and rewrites only a few.
 - That commands which run at once act as if they took turns.
 - That Newick text is parsed to the right trees and names, and that all of it is printed back as it was read.
 - That a command passes the engine the nodes that its addresses mean, that `find` and `3/NAME` pick the right nodes out of the walk, and that it prints the addresses and depths which were worked out.
 - That `support`, `consensus` and `distance` as a whole agree with plain counting of sets of names, and with each other's percentages, and that reordering trees or children changes no consensus. That takes in the majority vote and the consensus's text.
 - That a comparison sees all of a change or none, reports each damaged page that it reads, reads few pages for a few trees, and takes under a minute at the sizes above. Its memory was measured by hand.
-- That pages stay four fifths full, which holds a large shape to about 2.5 bits per node at worst. That's checked after each kind of edit, and measured after thousands of moves, deletes, groups and ungroups. It doesn't count freed pages, which stay in the file.
+- That pages stay four fifths full, which holds a large shape to about 2.5 bits per node at worst. That's checked after each kind of edit, and measured after thousands of moves, swaps, deletes, groups and ungroups. It doesn't count freed pages, which stay in the file.
