@@ -111,7 +111,9 @@ So were these comparisons, with names of about 25 bytes.
 
 ## What's proved
 
-A forest is *intact* if every summary in its pages is true, its parentheses balance, and it has one name for each node. An empty forest is intact. The first three groups below suppose two things: that the forest was intact when the command opened it, and that each page reads back as it was written. They don't rule out an error or a panic in place of an answer.
+A forest is *intact* if every summary in its pages is true, its parentheses balance, and it has one name for each node. An empty forest is intact. The first three groups below suppose two things: that the forest was intact when the command opened it, and that each page reads back as it was written.
+
+The rules about trees are proved of the engine, and don't rule out an error or a panic in place of an answer. That a command asks the engine for what you typed, and prints what it answered, is only tested.
 
 **Changes**
 - An import, a change or a batch leaves the forest intact. So the parentheses balance, and the summaries in leaf and branch pages are true.
@@ -121,32 +123,32 @@ A forest is *intact* if every summary in its pages is true, its parentheses bala
 - An import leaves the trees that were there as they were.
 
 **Searches**
-- A search through the pages stops at the nearest place that meets its goal, and says that there's none only if that's so. So no page or byte that it skipped held the answer.
+- A search of the shape, as for a matching parenthesis, finds the nearest answer, and says that there's none only if that's so. So no page or byte that it skipped held the answer.
 - Tree N, a tree's Nth node, an ancestor and a nearest common ancestor are the right nodes.
 - An address that's accepted gives a whole node of the tree that it names, and `3` and `3:17` give the right one. The tree, number and depth that are worked out for a node are right too.
 
 **Reading**
-- In the walk behind `print`, `find` and `show`, each parenthesis that's visited is the one stored at that position, and a closing one comes with its own node's name.
+- Each parenthesis that `print`, `find` and `show` read is the one stored at that position, and a closing one comes with its own node's name.
 
 **Comparisons**
 - A comparison writes no file, opens the store at most once, and prints nothing unless it has worked out its whole answer.
-- `--from` and `--to` are accepted just when they give one or more of the store's trees, and then give that range.
-- The rest start from each tree's languages and subgroups. Working those out from its nodes is only tested.
+- `--from` and `--to` are accepted just when both are trees' numbers, and `--from` isn't the greater. That every tree in that range is then counted once, and no other, is only tested.
+- The next three rules start from each tree's languages and subgroups. Working those out from its nodes is only tested.
 - `support` finds a subgroup in a tree just when one has exactly the named languages. Adding up the trees is only tested.
 - Two trees have a distance just when they have the same languages, and at least one. It lists exactly the subgroups that only one of them has, with the first tree's first.
-- `consensus` counts each finalist in just the trees that have it, and keeps it just when enough do. That every subgroup with a majority is a finalist is only tested.
+- `consensus` first picks the subgroups that could have a majority. It counts each of those in just the trees that have it, and keeps it just when enough do. That the picking misses none, and that the printed tree shows the ones that were kept, is only tested.
 - A percentage is the exact share, rounded down.
 
 **Pages and the journal**
-- A depth summary's bytes read back as the same summary, however large its counts are.
-- When contents are shared among pages, the loads add up, none overflows, and all but the last are four fifths of a page or more.
-- A change succeeds only after its journal has been synced, then renamed, and then its folder synced. Recovery syncs that folder before it copies anything. The copy into the page file ends with a sync, and only then removes the journal.
+- A depth summary's bytes read back as the same summary, for any counts that a store can hold.
+- When one run of contents is divided among pages, the parts add up, each fits its page, and all but the last fill four fifths of it or more.
+- A commit's steps come in a safe order. A change succeeds only after its journal has been synced, then renamed, and then its folder synced. Recovery syncs that folder before it copies anything. The journal is removed only after the page file has been synced. That the right pages are journaled and copied is only tested.
 
 ## What's checked as it runs
 
 - Before each commit, the roots' summaries have to show balanced parentheses and one name for each node.
 - Each page that's read has to match the checksum in the link to it.
-- Recovery copies nothing until every page in the journal has matched its checksum.
+- Recovery copies nothing until every page in the journal has matched its checksum. Nothing checks that the journal belongs to the page file beside it, so don't replace a store while a command is using it or waiting for it, and restore a backup only into an empty folder.
 
 ## What's only tested
 
@@ -155,7 +157,9 @@ A forest is *intact* if every summary in its pages is true, its parentheses bala
 - That a move of a huge branch reads only a few pages, and that a swap of two reads and rewrites only a few.
 - That commands which run at once act as if they took turns.
 - That Newick text is parsed to the right trees and names, and that all of it is printed back as it was read.
-- That a command passes the engine the nodes that its addresses mean, that `find` and `3/NAME` pick the right nodes out of the walk, and that it prints the addresses and depths which were worked out.
+- That a command or a batch line makes the change that it names, with the nodes, the place and the name that were typed, and prints the addresses and depths that were worked out.
+- That a batch makes every line's change in order, or none.
+- That `find` and `3/NAME` pick the nodes that have the name.
 - That `support`, `consensus` and `distance` as a whole agree with plain counting of sets of names, and with each other's percentages, and that reordering trees or children changes no consensus. That takes in the majority vote and the consensus's text.
 - That a comparison sees all of a change or none, reports each damaged page that it reads, reads few pages for a few trees, and takes under a minute at the sizes above. Its memory was measured by hand.
 - That pages stay four fifths full, which holds a large shape to about 2.5 bits per node at worst. That's checked after each kind of edit, and measured after thousands of moves, swaps, deletes, groups and ungroups. It doesn't count freed pages, which stay in the file.
