@@ -51,3 +51,57 @@ No harm came from renaming the old folder aside in place of removing it, from re
 - 1,000 flipped bits and files cut short, with and without a waiting journal. Each command gave the right answer or exit 3.
 - Eight callers adding, swapping and checking at once; a copy out of the journal that fails; closed or full standard streams; a store reached through a link, inside another, or fed to itself.
 - Names that look like options, comments and quotes in batches, and Newick with comments, lengths and mistakes.
+
+## 2027-01-08, second review, at aeb09f9
+
+Two more ways to lose trees by replacing a store that's in use, and three things for the owner to decide. The review above found no harm in repointing a link, in renaming the old folder aside, or in replacing a store under a change that's already running. Each does harm if the new store is changed at the same time. README.md warns against all of this, but nothing stops it.
+
+Both bugs use this file, and each happened in every one of at least three runs. The `until` loops only pick the moment at which the first `add` has committed.
+
+    yes "($(seq -s, 1200));" | head -n 20000 > big.nwk
+
+### Bug 1: after a link is repointed, the new store's trees are silently replaced
+
+    famtree v1 init; ln -s v1 live
+    famtree v2 init; echo '(Samoan,Tongan)Good;' | famtree v2 add -
+    flock -s v1/pages sleep 1 & sleep 0.3     # stands in for a slow reader
+    famtree live add big.nwk & sleep 0.3      # waits for that reader
+    ln -sfn v2 live
+    until [ -e live/journal ]; do :; done
+    famtree live change rename 1 Better
+    wait
+    famtree live find Samoan
+
+**The right answer** is `renamed 1:3`, and then `1:1`. Whichever store the `add` goes to, nothing deleted v2's tree, and rule 3 in NOTES.md says that a change that was reported as done is never lost.
+
+**What it did.** It printed `renamed 1:1201`, and `find` printed nothing. v2's own tree was gone, and both stores had the 20,000 added trees. Nothing was killed or removed, no warning was printed, and `check` passed. With two plain folders, `mv live v1; mv v2 live` in place of the link ends the same way.
+
+### Bug 2: after a folder is renamed aside, a kill damages it, and a failed `add` is made
+
+    famtree live init; echo '(Fijian,Rotuman)Old;' | famtree live add -
+    famtree live add big.nwk & first=$!; sleep 0.5    # running, not waiting
+    mv live old; famtree live init
+    famtree live add big.nwk & second=$!
+    until [ -e live/journal ]; do :; done; sleep 0.05
+    kill $first
+    wait $second; echo $?
+    famtree old print 1; famtree live check
+
+**The right answer** is `(Fijian,Rotuman)Old;`, since SPEC.md says that the trees survive any kill. The second `add` had the new store to itself, and should succeed. If it exits 3, README.md says that the trees are as they were, so there would be none.
+
+**What it did.** `old print 1` said "the store is damaged: page 1 has the wrong checksum". Renaming `old/journal.draft` to `old/journal` by hand mends it, but the next change, though it fails, deletes that file. The second `add` exited 3 with `"live/journal.draft": no such file or folder`, and yet `live` had its 20,000 trees, so trying again would add them twice. Without the kill, both stores were sound, but the second `add` still failed.
+
+### For the owner to decide
+
+1. **How should a store that's in use be backed up?** NOTES.md says only to take the whole folder. While a loop of swaps ran on a 100 MB store, ten of ten copies by `cp -r` were damaged, which shows only when they're read or checked. Five of five by `flock -s live/pages cp -r live backup` were sound, but nothing tells a user to do that.
+2. **Should a batch whose last line has no line ending be refused?** A file or a pipe that's cut short is committed as far as it goes, and a cut address can be another node's. `echo 'delete 1:12' | head -c 8 | famtree s batch -` deletes all of tree 1, and prints `made 1 change`.
+3. **Should a name that's probably not the one meant get a warning?** Both of these follow NOTES.md. The batch line `rename 1:1 'Are'are` sets the name `Areare`, though `add` refuses that spelling. And if two trees encode the accent in Māori differently, `support` leaves one of them out, while `consensus` says "only tree 2 has Māori" of trees that both seem to have it.
+
+### Tried, with nothing found
+
+- 3,545 faults injected by `strace` into the built program: an error, an interruption or a kill at each file operation of `add`, `swap`, `batch`, `print` and `support`, and a disk that stays full, with and without a waiting journal. The trees were always the old or the new, as the exit code said. A fault just as `add` starts on a pipe can leave a stray `tmp-…` file in the store.
+- Signals, and a stop and a resume, while reading input, waiting for the lock and running a batch. Input from a terminal, a socket, a named pipe and a non-blocking pipe, and output to the last.
+- A tree of 4.4 billion nodes, with `show`, `rename` and `swap` past node 2^32: at most 17 pages read, and 2.02 bits per node.
+- 100,000 moves, swaps, prunes and groups of whole trees among 7.8 million nodes, against a model, and 1,500 more that took turns with the program as it was at 74ae7d5. Each version recovered the other's journals. No change read over 41 pages, and the shape ended at 2.10 bits per node. A batch of a million swaps took 14 s.
+- The comparisons at their largest sizes on zigzags, stars, balanced trees, trees padded with unnamed leaves, and long names that start alike: at most 15 s.
+- Stores with odd paths, such as `.`, `..`, `print` and ones that aren't UTF-8; numbers at and past their limits; options in odd places; and branch lengths with exponents or comments.
