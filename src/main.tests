@@ -1,9 +1,11 @@
 // These tests run the real main on a simulated machine.
+import file_details
 import server/scenarios {
   CommandResult, check_all_or_nothing, check_concurrent, main_host, read_file_bytes, run_command,
   start_command, write_file,
 }
 import shlex
+import sim
 
 const polynesian = "((Samoan,(Māori,Hawaiʻi)Eastern)Nuclear,(Tongan,Niuean)Tongic)Polynesian;\n"
 const malaita = "('''Are''are','Sa''a',(Lau,Kwaio))Malaita;\n"
@@ -525,4 +527,127 @@ test "whatever fails, a swap happens whole or not at all" with scenarios {
 
 test "whatever fails, a batch happens whole or not at all" with scenarios {
   with_store(() => check_all_or_nothing("s batch -", swap_script, reads: ["s print", "s check"]))
+}
+
+const old_tree = "(A,B)Old;\n"
+
+// It fills several pages, so that a small change's journal doesn't hold all of it.
+const new_tree = "({"Samoan".repeat(4000)},Tongan)New;\n"
+
+fn trees_in(store: Path) -> Text {
+  names = main_host().run_function(() => io.list_names(store) catch e { panic("{e}") })
+  expect names.all(name => name is "pages" | "journal")
+  expect run_command("{store} check").exit_code == 0
+  run_command("{store} print").stdout
+}
+
+// Makes a change whose copy out of the journal fails, so that the journal stays.
+fn leave_journal(command: Str, input: Str = "") {
+  main_host().edit_disk(disk => { disk.syncs_before_failure = 2 })
+  expect run_command(command, input).exit_code == 0
+  main_host().edit_disk(disk => { disk.syncs_before_failure = none })
+}
+
+// The ways for the store `new` to take the name `s`. What's left of the other is then in `old`.
+table Replacement | keeps_old: Bool | moves_folder: Bool {
+  remove          | false           | true
+  rename          | true            | true
+  relink          | true            | true
+  remove_files    | false           | false
+  remove_pages    | false           | false
+  rename_pages    | true            | false
+}
+
+fn Replacement.prepare(self) {
+  expect run_command("s init").exit_code == 0 and run_command("new init").exit_code == 0
+  _ = output_of("add -", old_tree)
+  expect run_command("new add -", new_tree).exit_code == 0
+  if @moves_folder { leave_journal("new change rename 1 New") }
+
+  if self is :relink {
+    main_host().run_function(() => {
+      (io.rename("s", "old"), file_details.make_symlink("old", "s")) catch e { panic("{e}") }
+    })
+  }
+}
+
+fn Replacement.apply(self) {
+  match self {
+    :remove => io.remove_tree("s")
+    :rename => io.rename("s", "old")
+    :relink => io.remove("s")
+    :remove_files => for name in io.list_names("s") { io.remove("s/{name}") }
+    :remove_pages => {}
+    :rename_pages => {
+      io.make_folders("old")
+      io.rename("s/pages", "old/pages")
+    }
+  }
+
+  match self {
+    :remove | :rename => io.rename("new", "s")
+    :relink => file_details.make_symlink("new", "s")
+    :remove_files | :remove_pages | :rename_pages => io.rename("new/pages", "s/pages")
+  }
+}
+
+// Replaces the store before each of a command's file operations in turn. A rival starts there and
+// then, and has to succeed. Returns the command's outcome and the trees that the rival added, or
+// none if the command had already ended.
+fn replace_during(replacement: Replacement, command: Str) -> (CommandResult, Text)? {
+  (rival, added) = each(("s add -", "Second;\n"), ("s check", ""))
+  last_operation = 90
+  operation = each(1..=last_operation)
+  replacement.prepare()
+  (outcome, started) = sim.pause_at_file_operation(
+    operation,
+    1m,
+    () => run_command(command, "First;"),
+    _ => {
+      main_host().run_function(() => replacement.apply() catch e { panic("{e}") })
+      process = start_command(rival, piped_input: added.bytes)
+      _ = process.wait_for_exit(1s)
+      process
+    },
+  )
+
+  expect started is none or operation < last_operation
+  process = try started
+  expect process.wait_for_exit(1m) == 0 and process.stderr() == ""
+  (outcome, added)
+}
+
+test "however its store is replaced, a change is made to one store or none, and says which"
+    with scenarios {
+  replacement = each(Replacement.all)
+  scenarios.run(main, autostart: false, () => {
+    (outcome, added) = replace_during(replacement, "s add -") else return
+    expect outcome.exit_code is 0 | 3
+
+    first = if outcome.exit_code == 0 { "First;\n" } else { "" }
+    current = trees_in("s")
+    went_to_old = current == "{new_tree}{added}"
+    expect went_to_old
+      or current == "{new_tree}{first}{added}"
+      or current == "{new_tree}{added}{first}"
+    if replacement.keeps_old {
+      expect trees_in("old") == if went_to_old { "{old_tree}{first}" } else { old_tree }
+    }
+  })
+}
+
+test "however its store is replaced, a reader prints the trees of one store" with scenarios {
+  replacement = each(Replacement.all)
+  scenarios.run(main, autostart: false, () => {
+    (outcome, added) = replace_during(replacement, "s print") else return
+
+    // It may have looked in the old folder once that was empty.
+    missing = "famtree: \"s/pages\": no such file or folder\n"
+    if replacement is :remove and outcome == CommandResult { exit_code: 3, stderr: missing } {
+      return
+    }
+
+    expect outcome == CommandResult { stdout: outcome.stdout }
+    expect [old_tree, new_tree, "{new_tree}{added}"].has(outcome.stdout)
+  })
 }

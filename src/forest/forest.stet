@@ -58,6 +58,29 @@ pub fn open(folder: Path) -> Forest { load(pager.open_to_read(folder)) }
 pub fn change<T: Owned, E>(folder: Path, work: fn(edit Forest) -> T fails E) -> T {
   claim if succeeds { Pager.commit returned _ }
 
+  // The store's name is looked up once, since it may mean another store the next time. The rest of
+  // these work through a folder or a file that's already open.
+  claim io.Folder.open_to_edit.calls.size <= 1
+  claim never uses files except [
+    io.Folder.open_to_edit,
+    io.Folder.lock,
+    io.Folder.stat,
+    io.Folder.open,
+    io.Folder.open_to_write,
+    io.Folder.create_new,
+    io.Folder.rename,
+    io.Folder.remove,
+    io.Folder.sync,
+    io.File.lock,
+    io.File.stat,
+    io.File.size,
+    io.File.read_exact,
+    io.File.write_at,
+    io.File.resize,
+    io.File.sync,
+    io.Reader.next,
+  ]
+
   var forest = load(pager.begin_change(folder))
   {
     outcome = work(edit forest)
