@@ -15,6 +15,7 @@ None.
 9. Reordering the selected trees, or any node's children, changes no count, distance or consensus.
 10. A comparison changes nothing, answers for one committed state of the store, and reports a damaged page that it reads instead of answering.
 11. A swap gains and loses no node or tree.
+12. A change touches only one store, and its exit code tells the truth, however stores are renamed, removed or relinked meanwhile.
 
 ## Other rules
 - Newick is the text form. Names are kept in the order of the closing parentheses, which is where Newick writes them.
@@ -30,6 +31,9 @@ None.
 - A move or a swap of branches that are given by number reads and writes only a few pages, however large they are.
 - A batch's lines are quoted as in a shell, and `#` starts a comment. A change can't run on to a second line. Each line sees the numbering that the lines before it left. If one is refused, none is made.
 - Readers share a store, and a change waits until it has the store alone, with no timeout. `print` holds the store until its output has been read, so a loop that reads a long print mustn't change that store as it goes. `add` and `batch` read a pipe to its end first, so they can be fed by `print`.
+- A change stays with the folder that it opened, even if that's renamed or a link is repointed. If its `pages` is removed or replaced before it commits, it exits 3. A reader that was waiting then reads the store that's there now.
+- A change also locks the store's folder. So one that finds a new `pages` there waits for a change to the old one to end, and so does one that's run under `flock STORE`.
+- STORE may be a link, but the files in it may not.
 - If a committed change can't be copied out of the journal, as on a full disk, the command warns and succeeds. Readers see the change, and the next writer finishes the copy. So a backup has to take the whole folder.
 - A damaged journal is reported and never copied, so it stops all changes. Moving it aside loses at most its one change if `check` then passes.
 - If a change is committed but its confirmation can't be printed, the command warns and succeeds.

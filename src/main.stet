@@ -1,6 +1,5 @@
 // famtree STORE COMMAND: the command that drives the engine in src/forest.
 import cli
-import file_changes
 import io
 import system
 import ./address { Address }
@@ -75,7 +74,7 @@ fn Store.read<E>(self, work: fn(edit Forest) fails E) {
 // the same store.
 fn Store.ask<E>(self, work: fn(edit Forest) -> Text fails E) {
   // It only reads, under one lock, and prints nothing unless it has the whole answer.
-  claim never uses files except [files.read, io.File.lock]
+  claim never uses files except [files.read, io.File.lock, io.Folder.lock]
   claim forest.open.calls.size <= 1
   claim before io.with_stdout(_) { Store.read returned _ }
   claim Console.print never called and io.write_stdout never called
@@ -107,13 +106,22 @@ fn Store.report_reads(self, trees: Forest) {
   if @counts_reads { Log.line("pages read: {trees.pages_read()}") }
 }
 
+// The library's version takes a path, and leaves its file behind if the folder is renamed
+// meanwhile.
+fn create_unnamed(folder: io.Folder) -> io.File {
+  name = "tmp-{Random.below(Int.max_value())}"
+  file = folder.create_new(name, replacing: none, mode: 0o600)
+  folder.remove(name, durable: false)
+  file
+}
+
 // A pipe is read to its end before the store is locked, since whatever feeds it may be reading the
 // same store.
 fn open_whole(path: Path?, store: Path) -> io.Reader {
   var input = io.reader_or_stdin(path)
   if input.size() is not none { return input }
 
-  spool = file_changes.create_unnamed(store)
+  spool = create_unnamed(io.Folder.open_to_edit(store))
   while input.next() is some(chunk) { spool.add(chunk) }
   spool.into_reader()
 }

@@ -6,6 +6,9 @@
 //
 // Renaming the draft is the commit. A journal is its pages, then an Index, and then that index's
 // size and checksum.
+//
+// The folder's name may come to mean another store at any moment, so it's opened once, and its
+// files are reached only through that handle.
 import bytes { Bytes }
 import crc
 import io
@@ -46,44 +49,73 @@ type Journal {
   checksums: List<u32> = [],
 }
 
-// It holds the store's lock until it's dropped. Readers share that, and a writer has it alone.
-pub type PageFile { folder: Path, pages: io.File, journal: Journal? }
+// It holds the store's lock, which is on `pages`, until it's dropped. Readers share that, and a
+// writer has it alone.
+pub type PageFile {
+  folder: io.Folder,
+  pages: io.File,
+  journal: Journal?,
 
-pub fn create(folder: Path, first_page: [u8]) {
-  io.make_folders(folder)
+  // A writer locks the folder too. If `pages` is replaced, that keeps the new file's users away
+  // from this one's journal.
+  folder_lock: io.Lock? = none,
+}
+
+pub fn create(path: Path, first_page: [u8]) {
+  folder = io.Folder.open_or_create(path)
 
   // What's left of an earlier store would be replayed over this one.
-  if io.exists("{folder}/journal") { fail io.error("{folder}/journal", :exists) }
-  io.save_new("{folder}/pages", first_page)
+  if folder.exists("journal") { fail folder.error("journal", :exists) }
+  folder.save_new("pages", first_page)
 }
 
-// A reader looks through a committed journal, and so never has to write.
-pub fn open_to_read(folder: Path) -> PageFile {
-  pages = io.open("{folder}/pages")
-  pages.lock(shared: true)
-  PageFile { folder, pages, journal: committed_journal(folder) }
+// Whether that name still means this file.
+fn is_named(file: io.File, name: Str, folder: io.Folder) -> Bool {
+  folder.stat(name) is some(named) and named.is_same_file(file.stat())
 }
 
-pub fn open_to_change(folder: Path) -> PageFile {
-  // Recovery touches the pages only once a power cut can't take the journal away.
-  claim before PageFile.checkpoint(_) {
-    any io.sync(path) returned _ { path.bytes == folder.bytes }
+// A reader looks through a committed journal, and so never has to write. It starts again if its
+// pages were removed or replaced while it waited.
+pub fn open_to_read(path: Path) -> PageFile {
+  loop {
+    folder = io.Folder.open_to_read(path)
+    pages = folder.open("pages")
+    pages.lock(shared: true)
+    var journal: Journal? = none
+    if folder.exists("journal") {
+      _folder_lock = folder.lock(shared: true)
+      journal = committed_journal(folder)
+    }
+
+    if is_named(pages, "pages", folder) { return PageFile { folder, pages, journal } }
   }
+}
 
-  pages = io.open_to_write("{folder}/pages", create: false)
+pub fn open_to_change(path: Path) -> PageFile {
+  // Recovery touches the pages only once a power cut can't take the journal away.
+  claim before PageFile.checkpoint(_) { io.Folder.sync(path: "") returned _ }
+
+  folder = io.Folder.open_to_edit(path)
+  pages = folder.open_to_write("pages", create: false)
   pages.lock()
-  var file = PageFile { folder, pages, journal: committed_journal(folder) }
-  if file.journal is some(journal) {
-    journal.verify_pages()
-    io.sync(folder)  // Its writer may have been killed before the rename was durable.
+
+  // This comes second, so that a writer that's waiting holds nobody up.
+  folder_lock = folder.lock()
+  journal = committed_journal(folder)
+  if not is_named(pages, "pages", folder) { fail pages.error(:changed) }
+
+  var file = PageFile { folder, pages, journal, folder_lock }
+  if file.journal is some(waiting) {
+    waiting.verify_pages()
+    file.folder.sync()  // Its writer may have been killed before the rename was durable.
     file.checkpoint()
   }
 
   file
 }
 
-fn committed_journal(folder: Path) -> Journal? {
-  file = io.open("{folder}/journal") catch io.Error { reason: :missing, .. } { return none }
+fn committed_journal(folder: io.Folder) -> Journal? {
+  file = folder.open("journal") catch io.Error { reason: :missing, .. } { return none }
   index = read_index(file) else fail Damaged { problem: "its journal can't be read" }
   var journal = Journal {
     file,
@@ -130,7 +162,7 @@ pub fn PageFile.begin(edit self, page_size: u16) {
   require @journal is none
 
   @discard_draft()
-  file = io.create_new("{@folder}/journal.draft", replacing: "{@folder}/pages")
+  file = @folder.create_new("journal.draft", replacing: "pages")
   @journal = Journal { file, old_file_size: @pages.size(), page_size }
 }
 
@@ -143,20 +175,20 @@ pub fn PageFile.write(edit self, number: PageNumber, page: [u8]) {
   journal.checksums[offset / journal.page_size] = crc.crc32c(0, page)
 }
 
-pub fn PageFile.discard_draft(self) { io.remove("{@folder}/journal.draft", durable: false) }
+pub fn PageFile.discard_draft(self) { @folder.remove("journal.draft", durable: false) }
 
 // Once this returns, the change survives a kill or a power cut.
 pub fn PageFile.commit(self) {
   // A journal gets its name only when it's on the disk, and that name is then synced too.
-  claim before io.rename(_, _, _) {
+  claim before io.Folder.rename(_) {
     any io.File.sync(synced) returned _ {
       @journal is some(draft) and synced.name == draft.file.name
     }
   }
 
   claim before io.File.write_at(_, _, _) { io.File.sync never called }
-  claim before io.sync(path) { io.rename returned _ and path.bytes == @folder.bytes }
-  claim if succeeds { io.sync returned _ }
+  claim before io.Folder.sync(_, path) { io.Folder.rename returned _ and path.is_empty() }
+  claim if succeeds { io.Folder.sync returned _ }
 
   journal = @journal else panic("a change has begun")
   index = Index {
@@ -170,15 +202,19 @@ pub fn PageFile.commit(self) {
   ending = concat([encoded, u64(encoded.size).le_bytes(), crc.crc32c(0, encoded).le_bytes()])
   journal.file.write_at(journal.offsets.size * journal.page_size, ending)
   journal.file.sync()
-  io.rename("{@folder}/journal.draft", "{@folder}/journal", durable: false)
-  io.sync(@folder) catch cause { fail Unconfirmed { cause } }
+  if not is_named(@pages, "pages", @folder) { fail @pages.error(:changed) }
+  @folder.rename("journal.draft", "journal", durable: false)
+  @folder.sync() catch cause { fail Unconfirmed { cause } }
 }
 
 // Copies the committed journal into `pages`. If this is cut short, it can simply be done again.
 pub fn PageFile.checkpoint(edit self) {
-  // The journal is removed only once its pages have been synced.
-  claim before io.remove(_, _) {
+  // The journal is removed only once its pages have been synced, or have themselves been removed.
+  claim before io.Folder.remove(_) {
     any io.File.sync(synced) returned _ { synced.name == old @pages.name }
+      or any io.File.sync(synced) failed e {
+        synced.name == old @pages.name and e.reason is :missing
+      }
   }
 
   claim before io.File.write_at(_, _, _) { io.File.sync never called }
@@ -192,9 +228,10 @@ pub fn PageFile.checkpoint(edit self) {
     @pages.write_at(Int(number) * journal.page_size, @read(number, journal.page_size))
   }
 
-  @pages.sync()
+  // If the pages have been removed, their journal would only be in the way of the next ones.
+  @pages.sync() catch io.Error { reason: :missing, .. } {}
 
   // If a power cut brings the journal back, it's still the latest, since each commit replaces it.
-  io.remove("{@folder}/journal", durable: false)
+  if is_named(journal.file, "journal", @folder) { @folder.remove("journal", durable: false) }
   @journal = none
 }

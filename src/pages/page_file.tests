@@ -210,3 +210,17 @@ test "a new store never replaces an old one, or inherits its journal" {
   io.remove("store/pages")
   expect create("store", page_of('c')) fails io.Error { reason: :exists, .. }
 }
+
+test "a checkpoint leaves a journal that came with the pages that replaced its own" {
+  create("store", page_of('a'))
+  draft_change().commit()
+  io.rename("store", "other")
+
+  create("store", page_of('c'))
+  var file = draft_change()
+  file.commit()
+  for name in ["pages", "journal"] { io.rename("other/{name}", "store/{name}") }
+  file.checkpoint()
+  _ = take file
+  expect is_changed()
+}
