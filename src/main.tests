@@ -1,8 +1,8 @@
 // These tests run the real main on a simulated machine.
 import file_details
 import server/scenarios {
-  CommandResult, check_all_or_nothing, check_concurrent, main_host, read_file_bytes, run_command,
-  start_command, write_file,
+  CommandResult, check_all_or_nothing, check_concurrent, main_host, read_file_bytes, remove_file,
+  run_command, start_command, write_file,
 }
 import shlex
 import sim
@@ -649,5 +649,36 @@ test "however its store is replaced, a reader prints the trees of one store" wit
 
     expect outcome == CommandResult { stdout: outcome.stdout }
     expect [old_tree, new_tree, "{new_tree}{added}"].has(outcome.stdout)
+  })
+}
+
+fn pages_of(store: Str) -> List<u8> {
+  read_file_bytes("{store}/pages") else panic("the store exists")
+}
+
+// Every command refuses the journal in s, and moving it aside brings back these trees.
+fn expect_stray_journal(trees: Str) {
+  before = (pages_of("s"), read_file_bytes("s/journal"))
+  for command in ["print", "check", "consensus", "add -", "change delete 9", "batch -"] {
+    expect run_command("s {command}") == CommandResult {
+      exit_code: 3,
+      stderr: "famtree: s/journal wasn't written for the pages beside it, so move it aside to use them\n",
+    }
+  }
+
+  expect (pages_of("s"), read_file_bytes("s/journal")) == before
+  remove_file("s/journal")
+  expect trees_in("s") == trees
+}
+
+test "a restored backup isn't overwritten by a leftover journal" with scenarios {
+  good = "(Samoan,Tongan)Good;\n"
+  added = each(polynesian, samples.repeat(120))
+  with_trees(good, () => {
+    backup = pages_of("s")
+    _ = output_of("add -", added)
+    leave_journal("s add -", added)
+    write_file("s/pages", backup)
+    expect_stray_journal(good)
   })
 }
