@@ -1,5 +1,6 @@
 // These tests run the real main on a simulated machine.
 import file_details
+import random
 import server/scenarios {
   CommandResult, check_all_or_nothing, check_concurrent, main_host, read_file_bytes, remove_file,
   run_command, start_command, write_file,
@@ -680,5 +681,119 @@ test "a restored backup isn't overwritten by a leftover journal" with scenarios 
     leave_journal("s add -", added)
     write_file("s/pages", backup)
     expect_stray_journal(good)
+  })
+}
+
+// Some of these undo each other, keep the file's size, or change nothing.
+table Step  | arguments: Str        | input: Str {
+  add_small | "add -"               | polynesian
+  add_large | "add -"               | new_tree
+  swap      | "change swap 1/A 1/B" | ""
+  rename    | "change rename 1/A A" | ""
+  empty     | "batch -"             | ""
+  regroup   | "batch -"             | "group 1/A G\nungroup 1/G\n"
+}
+
+type History = List<Step> where it.size <= 4
+
+// Makes a store, and returns its pages and its trees before each step and after the last.
+fn states_of(store: Path, history: History) -> List<(List<u8>, Text)> {
+  expect run_command("{store} init").exit_code == 0
+  var states: List<(List<u8>, Text)> = [(pages_of("{store}"), "")]
+  expect run_command("{store} add -", old_tree).exit_code == 0
+  for step in history {
+    states.push((pages_of("{store}"), trees_in(store)))
+    expect run_command("{store} {step.arguments}", step.input).exit_code == 0
+  }
+
+  states.push((pages_of("{store}"), trees_in(store)))
+  states
+}
+
+test "a journal is refused by the other states of its store, and by every other store" (
+  history: History,
+  last: Step,
+) with scenarios {
+  scenarios.run(main, autostart: false, () => {
+    (own, twins) = (states_of("s", history), states_of("twin", history))
+    just_before = pages_of("s")
+    leave_journal("s {last.arguments}", last.input)
+    journal = read_file_bytes("s/journal") else panic("it was left")
+    _ = output_of("change swap 1/A 1/B")
+    later = (pages_of("s"), trees_in("s"))
+    for (pages, trees) in own.filter(((pages, _)) => pages != just_before) + twins + [later] {
+      write_file("s/pages", pages)
+      write_file("s/journal", journal)
+      expect_stray_journal(trees)
+    }
+  })
+}
+
+// What a copy that was cut short may leave in one of the disk's sectors.
+type Sector = old | new | torn | garbled
+
+test "a store's own journal is recovered, however far its copying got" (
+  history: History,
+  last: Step,
+  seed: u32,
+) with scenarios {
+  scenarios.run(main, autostart: false, () => {
+    _ = states_of("s", history)
+    before = pages_of("s")
+    leave_journal("s {last.arguments}", last.input)
+    journal = read_file_bytes("s/journal") else panic("it was left")
+    trees = trees_in("s")
+    _ = output_of("batch -")
+    after = pages_of("s")
+
+    var rng = random.new(seed), pages = copy after
+    for at in 0..before.size by 512 {
+      if before[at..at + 512] == after[at..at + 512] { continue }
+      (sector, tear) = (Sector.all[rng.below(Sector.all.size)], at + rng.below(128))
+      for index in at..at + 512 {
+        pages[index] = match sector {
+          :old => before[index]
+          :new => after[index]
+          :torn => if index < tear { after[index] } else { before[index] }
+          :garbled => u8(rng.below(256))
+        }
+      }
+    }
+
+    pages.truncate(before.size + rng.below(after.size - before.size + 1))
+    write_file("s/pages", pages)
+    write_file("s/journal", journal)
+    expect trees_in("s") == trees
+    _ = output_of("batch -")
+    expect pages_of("s") == after and read_file_bytes("s/journal") is none
+  })
+}
+
+test "a backup that's copied over a running change's pages is left as it is" with scenarios {
+  last_operation = 90
+  operation = each(1..=last_operation)
+  with_trees(old_tree, () => {
+    backup = pages_of("s")
+    _ = output_of("change swap 1/A 1/B")
+    (outcome, was_committed) = sim.pause_at_file_operation(
+      operation,
+      1m,
+      () => run_command("s add -", "First;"),
+      _ => {
+        // Nothing but a lock could stop a copy out of the journal that's under way.
+        if read_file_bytes("s/journal") is not none { return true }
+        main_host().run_function(() => {
+          io.open_to_write("s/pages").write_at(0, backup) catch e { panic("{e}") }
+        })
+
+        false
+      },
+    )
+
+    expect was_committed is none or operation < last_operation
+    if was_committed != false { return }
+    remove_file("s/journal")
+    expect trees_in("s") == old_tree
+      or (outcome.exit_code == 0 and trees_in("s") == "{old_tree}First;\n")
   })
 }

@@ -202,6 +202,36 @@ test "a journal from before pages had checksums is still recovered" {
   expect io.read("store/pages") == page_of('b')
 }
 
+data UnmatchedIndex {
+  old_file_size: Size,
+  page_size: u16,
+  numbers: List<PageNumber>,
+  checksums: List<u32>,
+}
+
+UnmatchedIndex is Bytes
+
+test "a journal from before they named their pages is recovered if the file's size fits it" {
+  (page_count, fits) = each((1, false), (2, true), (3, true), (4, true), (5, false))
+  pages = page_of('a').repeat(page_count)
+  create("store", pages)
+  index = bytes.encode(UnmatchedIndex {
+    old_file_size: 2 * Int(size),
+    page_size: size,
+    numbers: [2, 3, 0],
+    checksums: List.filled(3, crc.crc32c(0, page_of('b'))),
+  })
+
+  trailer = concat([u64(index.size).le_bytes(), crc.crc32c(0, index).le_bytes()])
+  io.save("store/journal", concat([page_of('b').repeat(3), index, trailer]))
+  _ = open_to_change("store") catch _ {
+    expect not fits and io.read("store/pages") == pages
+    return
+  }
+
+  expect fits and io.read("store/pages") == "babb".bytes.flat_map(letter => page_of(letter))
+}
+
 test "a new store never replaces an old one, or inherits its journal" {
   create("store", page_of('a'))
   expect create("store", page_of('c')) fails io.Error { reason: :exists, .. }
