@@ -1,7 +1,9 @@
 # Notes
 
 ## Open questions
-None.
+1. Two of the rules below clash where a journal's pages can't be identified. Rule 3 wins, so the journal is recovered if the file's size fits it. Is that right? It happens in two cases:
+   - The header in `pages` is unreadable. A power cut can do that to the journal's own pages, so they can't be told from another store's damaged ones.
+   - The journal was left by a version from before journals named their pages.
 
 ## Rules that must always hold
 1. The parentheses balance, after any change and after any kill.
@@ -16,6 +18,7 @@ None.
 10. A comparison changes nothing, answers for one committed state of the store, and reports a damaged page that it reads instead of answering.
 11. A swap gains and loses no node or tree.
 12. A change touches only one store, and its exit code tells the truth, however stores are renamed, removed or relinked meanwhile.
+13. A journal is never applied to pages that it wasn't written for, even those of another store with the same trees. A store's own is recovered, however far its copying got.
 
 ## Other rules
 - Newick is the text form. Names are kept in the order of the closing parentheses, which is where Newick writes them.
@@ -36,6 +39,9 @@ None.
 - STORE may be a link, but the files in it may not.
 - If a committed change can't be copied out of the journal, as on a full disk, the command warns and succeeds. Readers see the change, and the next writer finishes the copy. So a backup has to take the whole folder.
 - A damaged journal is reported and never copied, so it stops all changes. Moving it aside loses at most its one change if `check` then passes.
+- A journal that wasn't written for its pages stops readers too. A copy of the pages from just before or just after its change counts as its own, and changes that changed nothing don't count in between.
+- If `pages` is overwritten in place under a change, the change exits 3, or warns and succeeds if it had committed. Overwriting it while a journal is being copied in can damage it.
+- Earlier versions can open a store that this one has changed, but not while it has a journal waiting.
 - If a change is committed but its confirmation can't be printed, the command warns and succeeds.
 - Freed pages are reused, but the file never shrinks, and there's no compaction. Two bits per node counts only the shape's pages that are in use. Page numbers have 32 bits, so a store holds up to 16 TiB.
 

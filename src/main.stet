@@ -9,7 +9,7 @@ import ./compare/selection { select }
 import ./compare/share { MinPercent }
 import ./forest/forest { Forest }
 import ./newick { byte_order_mark }
-import ./pages/page_file { Damaged, Unconfirmed }
+import ./pages/page_file { Damaged, StrayJournal, Unconfirmed }
 import ./reports
 import ./typed_name { TypedName }
 
@@ -186,7 +186,7 @@ fn main() -> u8 {
   options = cli.read<Options>("famtree") catch e { return cli.report(e) }
   run(options) catch failure {
     code = match failure {
-      io.Error(_) | Damaged(_) => storage_failed
+      io.Error(_) | Damaged(_) | StrayJournal(_) => storage_failed
       Unconfirmed(_) => unconfirmed
       else => refused
     }

@@ -361,7 +361,7 @@ fn expect_old_or_new(
   before: Str,
   after: Str,
   last_step: Size,
-  work: fn() fails io.Error | page_file.Unconfirmed | Damaged | WouldCycle | newick.BadText,
+  work: fn() fails io.Error | page_file.Unconfirmed | page_file.StrayJournal | Damaged | WouldCycle | newick.BadText,
 ) {
   step = each(0..=last_step)
   Disk.garbles_torn_writes = true

@@ -12,6 +12,7 @@
 import bytes { Bytes }
 import crc
 import io
+import ./first_page
 
 pub type PageNumber = u32
 
@@ -30,11 +31,22 @@ Unconfirmed is Shown {
   }
 }
 
+pub data StrayJournal { name: Text }
+
+StrayJournal is Shown {
+  fn text(self) -> Text {
+    "{@name} wasn't written for the pages beside it, so move it aside to use them"
+  }
+}
+
 data Index {
   old_file_size: Size,
   page_size: u16,
   numbers: List<PageNumber>,  // In the order that the journal has them.
   checksums: List<u32> = [],  // In the same order. A journal from an earlier version has none.
+
+  // How the page file began before the change. An earlier version left this out too.
+  old_first_page: List<u8> = [],
 }
 
 Index is Bytes { is_saved = true }
@@ -44,6 +56,7 @@ const trailer_size = 12
 type Journal {
   file: io.File,
   old_file_size: Size,
+  old_first_page: List<u8>,
   page_size: u16,
   offsets: Map<PageNumber, Size> = Map(),
   checksums: List<u32> = [],
@@ -61,12 +74,12 @@ pub type PageFile {
   folder_lock: io.Lock? = none,
 }
 
-pub fn create(path: Path, first_page: [u8]) {
+pub fn create(path: Path, page: [u8]) {
   folder = io.Folder.open_or_create(path)
 
   // What's left of an earlier store would be replayed over this one.
   if folder.exists("journal") { fail folder.error("journal", :exists) }
-  folder.save_new("pages", first_page)
+  folder.save_new("pages", page)
 }
 
 // Whether that name still means this file.
@@ -87,7 +100,13 @@ pub fn open_to_read(path: Path) -> PageFile {
       journal = committed_journal(folder)
     }
 
-    if is_named(pages, "pages", folder) { return PageFile { folder, pages, journal } }
+    if not is_named(pages, "pages", folder) { continue }
+    if journal is some(waiting) and not waiting.is_for(pages) {
+      waiting.verify_pages()  // A damaged journal can look like a stray one.
+      fail StrayJournal { name: folder.name_of("journal") }
+    }
+
+    return PageFile { folder, pages, journal }
   }
 }
 
@@ -120,6 +139,7 @@ fn committed_journal(folder: io.Folder) -> Journal? {
   var journal = Journal {
     file,
     old_file_size: index.old_file_size,
+    old_first_page: index.old_first_page,
     page_size: index.page_size,
     checksums: index.checksums,
   }
@@ -147,6 +167,22 @@ fn Journal.verify_pages(self) {
   }
 }
 
+// Whether these are the pages that it was written for, with any amount of it copied in.
+fn Journal.is_for(self, pages: io.File) -> Bool {
+  var new_file_size: Int = @old_file_size
+  for number, _ in @offsets {
+    new_file_size = max(new_file_size, (Int(number) + 1) * @page_size)
+  }
+
+  if not (@old_file_size <= pages.size() <= new_file_size) { return false }
+  if @old_first_page.is_empty() { return true }
+
+  stored = pages.read_exact(0, first_page.size) else return false
+  offset = @offsets.get(0) else return stored == @old_first_page
+  written = @file.read_exact(offset, first_page.size) else return false
+  first_page.may_be_between(stored, @old_first_page, written)
+}
+
 // Returns a page's newest contents. Page 0 may be read with any size up to the real one.
 pub fn PageFile.read(self, number: PageNumber, page_size: u16) -> List<u8> {
   page = if @journal is some(journal) and journal.offsets.get(number) is some(offset) {
@@ -158,12 +194,12 @@ pub fn PageFile.read(self, number: PageNumber, page_size: u16) -> List<u8> {
   page else fail Damaged { problem: "page {number} is missing" }
 }
 
-pub fn PageFile.begin(edit self, page_size: u16) {
+pub fn PageFile.begin(edit self, page_size: u16, old_first_page: [u8]) {
   require @journal is none
 
   @discard_draft()
   file = @folder.create_new("journal.draft", replacing: "pages")
-  @journal = Journal { file, old_file_size: @pages.size(), page_size }
+  @journal = Journal { file, old_file_size: @pages.size(), old_first_page, page_size }
 }
 
 pub fn PageFile.write(edit self, number: PageNumber, page: [u8]) {
@@ -196,13 +232,17 @@ pub fn PageFile.commit(self) {
     page_size: journal.page_size,
     numbers: journal.offsets.keys(),
     checksums: journal.checksums,
+    old_first_page: journal.old_first_page,
   }
 
   encoded = bytes.encode(index)
   ending = concat([encoded, u64(encoded.size).le_bytes(), crc.crc32c(0, encoded).le_bytes()])
   journal.file.write_at(journal.offsets.size * journal.page_size, ending)
   journal.file.sync()
-  if not is_named(@pages, "pages", @folder) { fail @pages.error(:changed) }
+  if not (is_named(@pages, "pages", @folder) and journal.is_for(@pages)) {
+    fail @pages.error(:changed)
+  }
+
   @folder.rename("journal.draft", "journal", durable: false)
   @folder.sync() catch cause { fail Unconfirmed { cause } }
 }
@@ -219,7 +259,13 @@ pub fn PageFile.checkpoint(edit self) {
 
   claim before io.File.write_at(_, _, _) { io.File.sync never called }
 
+  // Neither file is altered unless they've been found to belong together.
+  claim before io.File.write_at(_, _, _) { Journal.is_for returned true }
+  claim before io.File.resize(_, _) { Journal.is_for returned true }
+  claim before io.Folder.remove(_) { Journal.is_for returned true }
+
   journal = @journal else panic("a change has been committed")
+  if not journal.is_for(@pages) { fail StrayJournal { name: @folder.name_of("journal") } }
 
   // Blocks that an earlier try added, and then failed to sync, can't be trusted until they're cut
   // off.

@@ -9,7 +9,7 @@ fn page_of(letter: u8) -> List<u8> { List.filled(size, letter) }
 // Overwrites page 0, and adds two more.
 fn draft_change() -> PageFile {
   var file = open_to_change("store")
-  file.begin(size)
+  file.begin(size, file.read(0, first_page.size))
   file.write(1, page_of('x'))
   for number in 0..3 { file.write(u32(number), page_of('b')) }
   file
@@ -61,7 +61,10 @@ test "a power cut at any step leaves all of a change or none" {
 }
 
 // Runs `work` with the power set to fail after that many steps, and returns whether it finished.
-fn finishes_within(steps: Size, work: fn() fails io.Error | Damaged | Unconfirmed) -> Bool {
+fn finishes_within(
+  steps: Size,
+  work: fn() fails io.Error | Damaged | StrayJournal | Unconfirmed,
+) -> Bool {
   Disk.garbles_torn_writes = true
   Disk.power_loss_after = steps
   work() catch failure {
@@ -116,7 +119,7 @@ test "a journal that a power cut brings back never undoes a later change" {
   var is_committed = false
   has_finished = finishes_within(steps, () => {
     var file = open_to_change("store")
-    file.begin(size)
+    file.begin(size, file.read(0, first_page.size))
     for number in [1, 3] { file.write(u32(number), page_of('c')) }
     file.commit()
     is_committed = true

@@ -7,9 +7,10 @@ import crc
 import cursor
 import io
 import lru
-import ./page_file { Damaged, PageFile, PageNumber }
+import ./first_page
+import ./page_file { Damaged, PageFile, PageNumber, StrayJournal }
 
-pub const min_page_size = 256
+pub const min_page_size = first_page.size
 
 // Pages smaller than a disk's blocks are for tests, which get tall ropes from little data.
 pub type PageSize = u16 where it >= min_page_size
@@ -27,7 +28,6 @@ pub fn PageRef.read(edit page: cursor.Cursor) -> PageRef {
   PageRef { number: page.le32(), checksum: page.le32() }
 }
 
-const magic = "famtree1"
 const end_of_list = PageRef { number: 0, checksum: 0 }
 
 data Header {
@@ -40,19 +40,13 @@ data Header {
 Header is Bytes { is_saved = true }
 
 fn Header.page(self) -> List<u8> {
-  encoded = bytes.encode(self)
-  var page = concat([magic, crc.crc32c(0, encoded).le_bytes()])
-  cursor.put_length_prefixed(edit page, encoded)
-  if page.size > min_page_size { panic("the header fits in the smallest page") }
+  var page = first_page.stamped(bytes.encode(self))
   page.grow_to(@page_size, 0)
   page
 }
 
 fn Header.from_page(page: [u8]) -> Header? {
-  var input = cursor.new(try page.strip_prefix(magic))
-  checksum = input.le32() catch _ { return none }
-  encoded = input.length_prefixed() catch _ { return none }
-  if crc.crc32c(0, encoded) == checksum { bytes.try_decode<Header>(encoded) } else { none }
+  bytes.try_decode<Header>(try first_page.header_in(page))
 }
 
 const cached_pages = 2048
@@ -60,6 +54,7 @@ const cached_pages = 2048
 pub type Pager {
   file: PageFile,
   header: Header,
+  old_first_page: List<u8>,  // As it was when `header` was read from it.
   cache: lru.Lru<PageRef, List<u8>>,
   spare: List<PageNumber> = [],  // Free pages that the stored free list doesn't have.
   pub readonly reads: Int = 0,   // Pages that came from the disk, not counting the header.
@@ -83,9 +78,15 @@ pub fn create(folder: Path, page_size: PageSize) {
 }
 
 fn Pager.new(take file: PageFile) -> Pager {
-  header = Header.from_page(file.read(0, min_page_size))
+  old_first_page = file.read(0, first_page.size)
+  header = Header.from_page(old_first_page)
     else fail Damaged { problem: "its header can't be read" }
-  Pager { file, header, cache: lru.Lru.new(max_entries: cached_pages, max_weight: cached_pages) }
+  Pager {
+    file,
+    header,
+    old_first_page,
+    cache: lru.Lru.new(max_entries: cached_pages, max_weight: cached_pages),
+  }
 }
 
 pub fn open_to_read(folder: Path) -> Pager { Pager(page_file.open_to_read(folder)) }
@@ -93,7 +94,7 @@ pub fn open_to_read(folder: Path) -> Pager { Pager(page_file.open_to_read(folder
 // End the change with `commit` or `abandon`.
 pub fn begin_change(folder: Path) -> Pager {
   var pager = Pager(page_file.open_to_change(folder))
-  pager.file.begin(pager.header.page_size)
+  pager.file.begin(pager.header.page_size, pager.old_first_page)
   pager
 }
 
@@ -195,12 +196,20 @@ pub fn Pager.commit(edit self, roots: [u8]) {
 
   @store_spare_pages()
   @header.roots = roots
-  @file.write(0, @header.page())
+
+  // A change that changed nothing keeps the old stamp.
+  if Header.from_page(@old_first_page) != @header { @file.write(0, @header.page()) }
   @file.commit()
 
   // The change has been made. To report a failure now would invite making it twice.
-  @file.checkpoint() catch io.Error(e) {
-    Log.line("warning: the change is saved, but stays in the journal until the next one: {e}")
+  @file.checkpoint() catch failure {
+    match failure {
+      io.Error(e) =>
+        Log.line("warning: the change is saved, but stays in the journal until the next one: {e}")
+      StrayJournal(e) =>
+        Log.line("warning: the change was made, but the store was then overwritten: {e}")
+      Damaged(e) => fail e
+    }
   }
 }
 
