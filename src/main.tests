@@ -264,6 +264,33 @@ test "one refused line undoes its whole batch" with scenarios {
   with_store(() => expect_failure("batch -", 1, "line 6: {reason}", input: "{swap_script}\n{line}"))
 }
 
+fn expect_unfinished(script: Str, line: Int) {
+  expect_failure(
+    "batch -",
+    1,
+    "line {line}: it has no line ending, so the batch may be cut short",
+    script,
+  )
+}
+
+test "a batch has to end with a line feed, unless it's empty" with scenarios {
+  languages = "Samoan,Tongan,Niuean,Māori,Hawaiian,Tahitian,Tuvaluan,Tokelauan,Rarotongan,Marquesan,Mangarevan"
+  with_trees("({languages},Rapa)Polynesian;\n(Fijian,Rotuman);\n", () => {
+    expect_unfinished("delete 1", 1)
+    expect_unfinished("delete 2\n# and then", 2)
+    expect_unfinished("delete 9\n ", 2)
+    write_file("cut.txt", "rename 2/Fijian Bauan\n\ndelete 1:1")
+    expect_failure(
+      "batch cut.txt",
+      1,
+      "line 3: it has no line ending, so the batch may be cut short",
+    )
+    for empty in ["", "\u{feff}"] { expect output_of("batch -", empty) == "made 0 changes\n" }
+    expect output_of("batch -", "delete 1:12\r\nrename 2 Central\r\n") == "made 2 changes\n"
+    expect output_of("print") == "({languages})Polynesian;\n(Fijian,Rotuman)Central;\n"
+  })
+}
+
 test "check prints the store's sizes" with scenarios {
   with_store(() => {
     _ = output_of("add -", "(,,);".repeat(4000))
