@@ -69,6 +69,9 @@ RefusedLine is Shown {
 pub fn apply_lines(edit trees: Forest, script: [u8]) -> Int {
   claim if succeeds { trees.is_kept_intact(old trees) }
 
+  // A line that's cut short can name another node, so a batch that ends in one changes nothing.
+  claim if not script.is_empty() and script.last() != '\n' { fails and Change.apply never called }
+
   var line = 0, applied = 0
   for text in script.split('\n') {
     line += 1

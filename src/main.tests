@@ -291,6 +291,34 @@ test "a batch has to end with a line feed, unless it's empty" with scenarios {
   })
 }
 
+test "wherever a batch is cut, it makes its whole lines' changes or none" with scenarios {
+  lines = ["group 1:1 Māori\r\n", "\n", "# Why?\n", "group 1:12 # Lau\n", "group 1:1 'a b'\n"]
+  script = lines.join("")
+  cut = script.bytes[..each(1..=script.size)]
+  with_trees("({",".repeat(20)});", () => {
+    before = output_of("print")
+    outcome = run_command("s batch -", cut)
+    whole = cut.count(byte => byte == '\n')
+    if cut == lines[..whole].join("").bytes {
+      made = lines[..whole].count(line => line.starts_with("group"))
+      expect outcome.exit_code == 0 and output_of("print").count("(") == 1 + made
+    } else {
+      expect outcome.exit_code == 1 and output_of("print") == before
+      expect outcome.stderr.starts_with("famtree: line {whole + 1}: it has no line ending")
+    }
+  })
+}
+
+test "wherever a file of trees is cut, its whole trees are added or none" with scenarios {
+  cut = samples.bytes[..each(0..samples.size)]
+  with_trees("", () => {
+    outcome = run_command("s add -", cut)
+    is_whole = cut.is_empty() or cut.trim_end().ends_with(";")
+    expect outcome.exit_code == if is_whole { 0 } else { 1 }
+    expect output_of("print").trim_end().bytes == if is_whole { cut.trim_end() } else { [] }
+  })
+}
+
 test "check prints the store's sizes" with scenarios {
   with_store(() => {
     _ = output_of("add -", "(,,);".repeat(4000))
