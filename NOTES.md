@@ -19,6 +19,7 @@
 11. A swap gains and loses no node or tree.
 12. A change touches only one store, and its exit code tells the truth, however stores are renamed, removed or relinked meanwhile.
 13. A journal is never applied to pages that it wasn't written for, even those of another store with the same trees. A store's own is recovered, however far its copying got.
+14. A batch that ends in mid-line changes nothing.
 
 ## Other rules
 - Newick is the text form. Names are kept in the order of the closing parentheses, which is where Newick writes them.
@@ -32,7 +33,7 @@
 - Moving a node before or after a root makes it a tree. Moving it before or after itself changes nothing. Ungrouping a root makes each child a tree.
 - A swap gives each node the other's parent and position, and a root's place is its tree's number. Both addresses mean the nodes as they stood before it. Swapping a node with itself succeeds, changes nothing, and counts as a change in a batch.
 - A move or a swap of branches that are given by number reads and writes only a few pages, however large they are.
-- A batch's lines are quoted as in a shell, and `#` starts a comment. A change can't run on to a second line. Each line sees the numbering that the lines before it left. If one is refused, none is made.
+- A batch's lines are quoted as in a shell, and `#` starts a comment. A change can't run on to a second line. Each line sees the numbering that the lines before it left. If one is refused, none is made. A missing last line feed is reported before any other line's fault, and a batch that's only a byte order mark is empty.
 - Readers share a store, and a change waits until it has the store alone, with no timeout. `print` holds the store until its output has been read, so a loop that reads a long print mustn't change that store as it goes. `add` and `batch` read a pipe to its end first, so they can be fed by `print`.
 - A change stays with the folder that it opened, even if that's renamed or a link is repointed. If its `pages` is removed or replaced before it commits, it exits 3. A reader that was waiting then reads the store that's there now.
 - A change also locks the store's folder. So one that finds a new `pages` there waits for a change to the old one to end, and so does one that's run under `flock STORE`.

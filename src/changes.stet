@@ -72,6 +72,13 @@ pub fn apply_lines(edit trees: Forest, script: [u8]) -> Int {
   // A line that's cut short can name another node, so a batch that ends in one changes nothing.
   claim if not script.is_empty() and script.last() != '\n' { fails and Change.apply never called }
 
+  if script.last() is some(last) and last != '\n' {
+    fail RefusedLine {
+      line: script.count(byte => byte == '\n') + 1,
+      reason: "it has no line ending, so the batch may be cut short",
+    }
+  }
+
   var line = 0, applied = 0
   for text in script.split('\n') {
     line += 1

@@ -66,14 +66,14 @@ test "any name survives being printed and added again" with scenarios {
       _ = output_of("add -", output_of("print 3"))
       expect output_of("show 4") == "node: 4:1\nname: {name}\ndepth: 0\nnodes: 1\n"
       expect output_of("consensus --from 3") == output_of("print 3")
-      _ = output_of("batch -", "delete 4\ndelete 3")
+      _ = output_of("batch -", "delete 4\ndelete 3\n")
     }
   )
 }
 
 test "a name in the last private-use plane can be typed" with scenarios {
   with_store(() => {
-    _ = output_of("batch -", "rename 2/Lau \u{10fe80}")
+    _ = output_of("batch -", "rename 2/Lau \u{10fe80}\n")
     expect output_of("print 2:3") == "\u{10fe80};\n"
   })
 }
@@ -85,7 +85,7 @@ test "any name can be set, found and addressed, as an argument or in a batch" wi
       _ = output_of("change rename 2:3 -- {quoted}")
       expect output_of("find -- {quoted}") == "2:3\n"
       expect output_of("support --list -- {quoted}") == "2:3\n"
-      _ = output_of("batch -", "group 2/{quoted} -- {quoted}\ndelete 2:3")
+      _ = output_of("batch -", "group 2/{quoted} -- {quoted}\ndelete 2:3\n")
       expect output_of("show 2/{quoted}")
         == "node: 2:3\nname: {name}\nparent: 2:5\ndepth: 2\nnodes: 1\n"
     }
@@ -206,7 +206,7 @@ test "swapping a node with itself changes nothing" with scenarios {
   with_store(() => {
     before = read_file_bytes("s/pages")
     expect output_of("change swap 1/Eastern 1:4") == "swapped to 1:4 and 1:4\n"
-    expect output_of("batch -", "swap 2 2/Malaita") == "made 1 change\n"
+    expect output_of("batch -", "swap 2 2/Malaita\n") == "made 1 change\n"
     expect read_file_bytes("s/pages") == before
   })
 }
@@ -234,7 +234,7 @@ const swap_script = """
   move 1/Samoan before 1/Tongan
 
   move 1/Tongan before 1/Eastern\r
-  delete "2/Sa'a"
+  delete "2/Sa'a"\n
   """
 
 test "a batch makes its changes in order" with scenarios {
@@ -261,7 +261,7 @@ test "one refused line undoes its whole batch" with scenarios {
     ("delete 2/Sa'a", "a quote is left open"),
     ("print 1", "unknown command print"),
   )
-  with_store(() => expect_failure("batch -", 1, "line 6: {reason}", input: "{swap_script}\n{line}"))
+  with_store(() => expect_failure("batch -", 1, "line 6: {reason}", input: "{swap_script}{line}\n"))
 }
 
 fn expect_unfinished(script: Str, line: Int) {
@@ -461,7 +461,7 @@ test "each kind of failure has its exit code" with scenarios {
       expect_failure(command, 3, "the store is damaged: page 1 has the wrong checksum")
     }
 
-    expect_failure("batch -", 3, "the store is damaged: page 1 has the wrong checksum", "prune 1")
+    expect_failure("batch -", 3, "the store is damaged: page 1 has the wrong checksum", "prune 1\n")
   })
 }
 
