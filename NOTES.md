@@ -38,7 +38,7 @@
 - A change stays with the folder that it opened, even if that's renamed or a link is repointed. If its `pages` is removed or replaced before it commits, it exits 3. A reader that was waiting then reads the store that's there now.
 - A change also locks the store's folder. So one that finds a new `pages` there waits for a change to the old one to end, and so does one that's run under `flock STORE`.
 - STORE may be a link, but the files in it may not.
-- If a committed change can't be copied out of the journal, as on a full disk, the command warns and succeeds. Readers see the change, and the next writer finishes the copy. So a backup has to take the whole folder.
+- If a committed change can't be copied out of the journal, as on a full disk, the command warns and succeeds. Readers see the change, and the next writer finishes the copy.
 - A damaged journal is reported and never copied, so it stops all changes. Moving it aside loses at most its one change if `check` then passes.
 - A journal that wasn't written for its pages stops readers too. A copy of the pages from just before or just after its change counts as its own, and changes that changed nothing don't count in between.
 - If `pages` is overwritten in place under a change, the change exits 3, or warns and succeeds if it had committed. Overwriting it while a journal is being copied in can damage it.

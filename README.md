@@ -76,6 +76,21 @@ A tree's *languages* are the names on its leaves, and a *subgroup* is all the la
 
 `support` and `consensus` use every tree, or those from `--from N` to `--to N`. `support` leaves out the trees that lack one of its languages, while `consensus` and `distance` need trees of the same languages. A tree that has one language on two leaves is refused, if it's selected. The consensus names each inner node but the root with its percentage, rounded down.
 
+## Backing up and restoring
+
+A plain copy of a store that's being changed comes out damaged. To back up the store `live`, copy its whole folder under a reader's lock. Changes wait until the copy is done.
+
+    mkdir backup && flock -s live/pages cp -rp live/. backup && famtree backup check
+
+To restore it, put a copy in the store's place, and don't copy over the store's files. This keeps the store that it replaces as `old`, and any change that was under way ends up there. If `live` is gone, leave out the first `mv`.
+
+    mkdir restored && cp -rp backup/. restored && famtree restored check &&
+      mv -T live old && mv -T restored live
+
+If you do copy a backup over a store, a `journal` that a kill or a full disk left may still be there. Commands then exit 3, say that it wasn't written for those pages, and alter neither. Move it aside, and the backup's trees are there. That check has limits:
+- A backup from just before the journal's change can't be told apart, so it may receive that change.
+- Only the file's size is checked if the backup's header is damaged, or if an earlier version of famtree left the journal.
+
 ## How it works
 
 The shape and the names are two B+ trees that are indexed by position (ropes), in one file of 4 KB pages. The nth name belongs to the nth closing parenthesis. Each link in a shape's branch page records the opens, the closes and the lowest depth below it, so a search can pass over it unread. A change writes its pages to a journal, commits by renaming that, and then copies them into place.

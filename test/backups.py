@@ -57,6 +57,7 @@ def limit_file_size():
 
 
 def leave_journal():
+    shell("famtree live batch -")  # This copies in any journal that's already waiting.
     shell("famtree live add -", "Rotuman;", preexec_fn=limit_file_size)
     assert os.path.exists("live/journal")
 
