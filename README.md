@@ -52,10 +52,12 @@ A NODE is `2` for tree 2's root, `2/Tongan` for the node of that name in it, or 
 | `change rename NODE NAME` | Sets a name |
 | `change group NODE [NAME]` | Puts a new parent above a node, so that a branch can be grafted onto that edge |
 | `change ungroup NODE` | Replaces a node with its children |
-| `batch FILE` | Makes a change for each line, such as `prune 2/Eastern`, in one commit |
+| `batch FILE` | Makes a change for each line, such as `prune 2/Eastern`, in one commit. Every line has to end with a line feed, so a batch that's cut in mid-line is refused. A cut between lines can't be noticed |
 | `check` | Verifies every page that's in use, and prints the store's sizes |
 
-`--count-reads` says how many pages a command read. The exit code is 1 for a refused request, 2 for a wrong command line, and 3 for a file error or a damaged store. Those all leave the trees as they were. 4 means that a change was made, but that the disk didn't confirm it.
+`--count-reads` says how many pages a command read. The exit code is 1 for a refused request, 2 for a wrong command line, and 3 for a file error, a damaged store or a journal that isn't its own. Those all leave the trees as they were. 4 means that a change was made, but that the disk didn't confirm it.
+
+A store may be renamed, removed or relinked while it's in use. A change is made whole to the store that it opened, or else fails and changes nothing.
 
 ## Comparing candidates
 
@@ -93,7 +95,7 @@ If you do copy a backup over a store, a `journal` that a kill or a full disk lef
 
 ## How it works
 
-The shape and the names are two B+ trees that are indexed by position (ropes), in one file of 4 KB pages. The nth name belongs to the nth closing parenthesis. Each link in a shape's branch page records the opens, the closes and the lowest depth below it, so a search can pass over it unread. A change writes its pages to a journal, commits by renaming that, and then copies them into place.
+The shape and the names are two B+ trees that are indexed by position (ropes), in one file of 4 KB pages. The nth name belongs to the nth closing parenthesis. Each link in a shape's branch page records the opens, the closes and the lowest depth below it, so a search can pass over it unread. A change writes its pages to a journal, commits by renaming that, and then copies them into place. Each new state of a store has a random stamp in its first page, by which a journal knows its own pages.
 
 A comparison reads the selected trees one at a time. `consensus` reads them twice: a majority vote narrows their subgroups to one tree's worth of finalists, and then those are counted. Subgroups are compared exactly, and never by a fingerprint.
 
@@ -136,6 +138,7 @@ The rules about trees are proved of the engine, and don't rule out an error or a
 - A move is refused as a cycle just when it would put a node below itself. A move into a descendant is refused before anything is cut.
 - A swap gains and loses no node, name or tree, and swapping a node with itself leaves the forest as it was. It's refused as a cycle just when one node is below the other, and before anything is cut.
 - An import leaves the trees that were there as they were.
+- A batch that ends in mid-line is refused before any of its lines is made. The line number in the message is only tested.
 
 **Searches**
 - A search of the shape, as for a matching parenthesis, finds the nearest answer, and says that there's none only if that's so. So no page or byte that it skipped held the answer.
@@ -146,7 +149,7 @@ The rules about trees are proved of the engine, and don't rule out an error or a
 - Each parenthesis that `print`, `find` and `show` read is the one stored at that position, and a closing one comes with its own node's name.
 
 **Comparisons**
-- A comparison writes no file, opens the store at most once, and prints nothing unless it has worked out its whole answer.
+- A comparison writes no file, asks the engine to open the store at most once, and prints nothing unless it has worked out its whole answer.
 - `--from` and `--to` are accepted just when both are trees' numbers, and `--from` isn't the greater. That every tree in that range is then counted once, and no other, is only tested.
 - The next three rules start from each tree's languages and subgroups. Working those out from its nodes is only tested.
 - `support` finds a subgroup in a tree just when one has exactly the named languages. Adding up the trees is only tested.
@@ -157,13 +160,16 @@ The rules about trees are proved of the engine, and don't rule out an error or a
 **Pages and the journal**
 - A depth summary's bytes read back as the same summary, for any counts that a store can hold.
 - When one run of contents is divided among pages, the parts add up, each fits its page, and all but the last fill four fifths of it or more.
-- A commit's steps come in a safe order. A change succeeds only after its journal has been synced, then renamed, and then its folder synced. Recovery syncs that folder before it copies anything. The journal is removed only after the page file has been synced. That the right pages are journaled and copied is only tested.
+- A commit's steps come in a safe order. A change succeeds only after its journal has been synced, then renamed, and then its folder synced. Recovery syncs that folder before it copies anything. The journal is removed only after the page file has been synced, or found to have been removed. That the right pages are journaled and copied is only tested.
+- Once a change opens its store's folder, it looks up no other path, and works only through that folder and the files that it has open. Noticing that `pages` itself has been replaced is only tested.
 
 ## What's checked as it runs
 
 - Before each commit, the roots' summaries have to show balanced parentheses and one name for each node.
 - Each page that's read has to match the checksum in the link to it.
-- Recovery copies nothing until every page in the journal has matched its checksum. Nothing checks that the journal belongs to the page file beside it, so don't replace a store while a command is using it or waiting for it, and restore a backup only into an empty folder.
+- Recovery copies nothing until every page in the journal has matched its checksum.
+- Before a journal is read through, committed or copied, the page file's size and first page have to be ones that it was written for, within the limits that are given under "Backing up and restoring". It's proved that copying waits for this check, and only tested that the check answers rightly.
+- Before a commit, `pages` has to be the file that the change locked.
 
 ## What's only tested
 
@@ -171,6 +177,9 @@ The rules about trees are proved of the engine, and don't rule out an error or a
 - That a change is whole or absent after a kill, a power cut or a failing disk, so that the next command opens an intact forest. That's simulated at each file operation, also in a change that reuses the stored free list, and with more cuts during recovery. It's tried with real kills too.
 - That a move of a huge branch reads only a few pages, and that a swap of two reads and rewrites only a few.
 - That commands which run at once act as if they took turns.
+- That a change goes to one store or none, as its exit code says, and that a reader sees one store. That's simulated by replacing the store in six ways at each file operation, and tried with real renames, links and kills.
+- That a journal is refused by its store's other states and by other stores, and is recovered by its own however far its copying got.
+- That the commands above back up and restore a store while it's being changed. The test runs them from this page.
 - That Newick text is parsed to the right trees and names, and that all of it is printed back as it was read.
 - That a command or a batch line makes the change that it names, with the nodes, the place and the name that were typed, and prints the addresses and depths that were worked out.
 - That a batch makes every line's change in order, or none.
