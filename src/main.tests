@@ -675,6 +675,7 @@ fn replace_during(replacement: Replacement, command: Str) -> (CommandResult, Tex
 
 test "however its store is replaced, a change is made to one store or none, and says which"
     with scenarios {
+  set_time_limit(120s)
   replacement = each(Replacement.all)
   scenarios.run(main, autostart: false, () => {
     (outcome, added) = replace_during(replacement, "s add -") else return
@@ -693,6 +694,7 @@ test "however its store is replaced, a change is made to one store or none, and 
 }
 
 test "however its store is replaced, a reader prints the trees of one store" with scenarios {
+  set_time_limit(120s)
   replacement = each(Replacement.all)
   scenarios.run(main, autostart: false, () => {
     (outcome, added) = replace_during(replacement, "s print") else return

@@ -77,7 +77,7 @@ pub type PageFile {
 pub fn create(path: Path, page: [u8]) {
   folder = io.Folder.open_or_create(path)
 
-  // What's left of an earlier store would be replayed over this one.
+  // An earlier store's journal would make this one unusable.
   if folder.exists("journal") { fail folder.error("journal", :exists) }
   folder.save_new("pages", page)
 }
