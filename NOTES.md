@@ -36,7 +36,7 @@
 - A batch's lines are quoted as in a shell, and `#` starts a comment. A change can't run on to a second line. Each line sees the numbering that the lines before it left. If one is refused, none is made. A missing last line feed is reported before any other line's fault, and a batch that's only a byte order mark is empty.
 - Readers share a store, and a change waits until it has the store alone, with no timeout. `print` holds the store until its output has been read, so a loop that reads a long print mustn't change that store as it goes. `add` and `batch` read a pipe to its end first, so they can be fed by `print`.
 - A change stays with the folder that it opened, even if that's renamed or a link is repointed. If its `pages` is removed or replaced before it commits, it exits 3. A reader that was waiting then reads the store that's there now.
-- A change also locks the store's folder. So one that finds a new `pages` there waits for a change to the old one to end, and so does one that's run under `flock STORE`.
+- A change also locks the store's folder. So one that finds a new `pages` there waits for a change to the old one to end. Don't run famtree under `flock STORE`, since it would wait forever.
 - STORE may be a link, but the files in it may not.
 - If a committed change can't be copied out of the journal, as on a full disk, the command warns and succeeds. Readers see the change, and the next writer finishes the copy.
 - A damaged journal is reported and never copied, so it stops all changes. Moving it aside loses at most its one change if `check` then passes.
