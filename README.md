@@ -84,6 +84,8 @@ A plain copy of a store that's being changed comes out damaged. To back up the s
 
     mkdir backup && flock -s live/pages cp -rp live/. backup && famtree backup check
 
+Lock `pages`, and not the folder. A change locks the folder itself, so famtree run under `flock STORE` would wait forever.
+
 To restore it, put a copy in the store's place, and don't copy over the store's files. This keeps the store that it replaces as `old`, and any change that was under way ends up there. If `live` is gone, leave out the first `mv`.
 
     mkdir restored && cp -rp backup/. restored && famtree restored check &&

@@ -1,5 +1,5 @@
-// Comparisons as NOTES.md words them, on linked nodes and whole sets of names. They share no code
-// with the real ones.
+// Comparisons as README.md and NOTES.md word them, on linked nodes and whole sets of names. They
+// share no code with the real ones.
 import random
 import ../forest/forest { Forest }
 import ../forest/model { Model, ModelNode }
