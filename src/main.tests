@@ -43,6 +43,17 @@ test "trees are added and printed back" with scenarios {
   })
 }
 
+test "one byte order mark is dropped from a file or a pipe, by add and by batch" with scenarios {
+  with_trees("", () => {
+    write_file("trees", "\u{feff}\u{feff}Lau;")
+    write_file("batch", "\u{feff}group 1 Malaita\n")
+    expect output_of("add trees") == "added tree 1\n"
+    expect output_of("batch batch") == "made 1 change\n"
+    expect output_of("batch -", "\u{feff}group 1 Oceanic\n") == "made 1 change\n"
+    expect output_of("print") == "(('\u{feff}Lau')Malaita)Oceanic;\n"
+  })
+}
+
 test "a name that starts like a byte order mark is copied whole" with scenarios {
   with_store(() => {
     _ = output_of("add -", "'\u{feff}Lau';")
@@ -153,6 +164,36 @@ test "a branch is regrafted onto an edge, by group, move and ungroup" with scena
     expect output_of("print 1")
       == "((Māori,Hawaiʻi)Eastern,((Tongan,Samoan)'West Polynesian',Niuean)Tongic)Polynesian;\n"
     expect run_command("s change rename 1 'a\tb'").exit_code == 2
+  })
+}
+
+test "trees from another program's file are rearranged, searched and printed" with scenarios {
+  with_trees("", () => {
+    write_file(
+      "trees.nwk",
+      """
+        [&R] ((Samoan:0.1,('Rapa Nui':0.2,(Māori,Hawaiian):0.3)Eastern)Nuclear,
+          ('Tongan',Niuean)Tongic:1e-2)Polynesian;
+        {malaita}
+        """,
+    )
+    expect output_of("add trees.nwk --drop-lengths") == "added trees 1 to 2\n"
+    expect_failure(
+      "change move 1/Nuclear under 1/Māori",
+      1,
+      "a node can't move into its own subtree",
+    )
+
+    batch = "group 1/Tongan West\nmove 1/Samoan after 1/Tongan\nungroup 1/Nuclear\nprune 2:5\n"
+    expect output_of("batch -", batch) == "made 4 changes\n"
+    expect output_of(`change move 3 before "2/Sa'a"`) == "moved to 2:4\n"
+    expect output_of("ancestor 1/Samoan 1/Niuean")
+      == "node: 1:10\nname: Tongic\nparent: 1:11\ndepth: 1\nnodes: 5\n"
+    expect output_of(`find "Sa'a"`) == "2:5\n"
+    expect output_of("print").lines() == [
+      "(('Rapa Nui',(Māori,Hawaiian))Eastern,((Tongan,Samoan)West,Niuean)Tongic)Polynesian;",
+      "('''Are''are',(Lau,Kwaio),'Sa''a')Malaita;",
+    ]
   })
 }
 
@@ -442,6 +483,7 @@ test "distance needs two trees of the same languages" with scenarios {
     expect_failure("distance 1 5", 1, "tree 5 has Lau on more than one leaf")
     expect_failure("distance 1 6", 1, "there's no tree 6")
     expect_failure("distance 0 1", 1, "there's no tree 0")
+    expect_failure("distance 5 6", 1, "there's no tree 6")  // That's found before tree 5 is read.
     expect run_command("s distance 1 2:3").exit_code == 2
   })
 }
