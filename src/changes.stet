@@ -4,7 +4,7 @@ import io
 import shlex
 import ./address { Address }
 import ./forest/forest { Forest }
-import ./pages/page_file { Damaged }
+import ./pages/failures { Damaged }
 import ./shape/nodes { Placement }
 import ./typed_name { TypedName }
 

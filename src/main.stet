@@ -9,7 +9,7 @@ import ./compare/selection { select }
 import ./compare/share { MinPercent }
 import ./forest/forest { Forest }
 import ./newick { byte_order_mark }
-import ./pages/page_file { Damaged, StrayJournal, Unconfirmed }
+import ./pages/failures { Damaged, StrayJournal, Unconfirmed }
 import ./reports
 import ./typed_name { TypedName }
 

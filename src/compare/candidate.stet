@@ -1,6 +1,6 @@
 // A tree as comparisons see it: its languages, and the subgroups that they form.
 import ../address { Address }
-import ../pages/page_file { Damaged }
+import ../pages/failures { Damaged }
 import ../shape/summary { Paren }
 import ./order { Order }
 import ./outline { Outline }

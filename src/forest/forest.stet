@@ -6,7 +6,8 @@ import cursor
 import io
 import ../names { Name, Names, Unpacker }
 import ../newick
-import ../pages/page_file { Damaged, PageNumber }
+import ../pages/failures { Damaged }
+import ../pages/page_file { PageNumber }
 import ../pages/pager { PageSize, Pager }
 import ../rope/contents { Run }
 import ../rope/pieces

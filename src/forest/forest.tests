@@ -1,5 +1,6 @@
 import random
 import system { FakeDisk }
+import ../pages/failures { StrayJournal, Unconfirmed }
 import ./model { Model, random_model }
 
 with Fs, Disk, FileInfo, FileControl = FakeDisk.new()
@@ -361,7 +362,7 @@ fn expect_old_or_new(
   before: Str,
   after: Str,
   last_step: Size,
-  work: fn() fails io.Error | page_file.Unconfirmed | page_file.StrayJournal | Damaged | WouldCycle | newick.BadText,
+  work: fn() fails io.Error | Unconfirmed | StrayJournal | Damaged | WouldCycle | newick.BadText,
 ) {
   step = each(0..=last_step)
   Disk.garbles_torn_writes = true
@@ -369,7 +370,7 @@ fn expect_old_or_new(
   if loses_power { Disk.power_loss_after = step } else { Disk.failing_changes = [step] }
   var allowed: List<Text> = [after]
   work() catch failure {
-    expect failure is io.Error(_) | page_file.Unconfirmed(_)
+    expect failure is io.Error(_) | Unconfirmed(_)
     allowed = if failure is io.Error(_) { [before] } else { [before, after] }
     expect loses_power or not io.exists("store/journal.draft")
   }

@@ -12,32 +12,10 @@
 import bytes { Bytes }
 import crc
 import io
+import ./failures { Damaged, StrayJournal, Unconfirmed }
 import ./first_page
 
 pub type PageNumber = u32
-
-pub data Damaged { problem: Text }
-
-Damaged is Shown {
-  fn text(self) -> Text { "the store is damaged: {@problem}" }
-}
-
-// The change can be read, so making it again would make it twice.
-pub data Unconfirmed { cause: io.Error }
-
-Unconfirmed is Shown {
-  fn text(self) -> Text {
-    "the change was made, but a power cut could still undo it: {@cause}"
-  }
-}
-
-pub data StrayJournal { name: Text }
-
-StrayJournal is Shown {
-  fn text(self) -> Text {
-    "{@name} wasn't written for the pages beside it, so move it aside to use them"
-  }
-}
 
 data Index {
   old_file_size: Size,

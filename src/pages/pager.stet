@@ -7,8 +7,9 @@ import crc
 import cursor
 import io
 import lru
+import ./failures { Damaged, StrayJournal }
 import ./first_page
-import ./page_file { Damaged, PageFile, PageNumber, StrayJournal }
+import ./page_file { PageFile, PageNumber }
 
 pub const min_page_size = first_page.size
 
