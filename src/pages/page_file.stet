@@ -4,11 +4,12 @@
 //   journal.draft  the new pages of a change that's under way, or that was killed
 //   journal        the same file once it's committed, until it has been copied into `pages`
 //
-// Renaming the draft is the commit. A journal is its pages, then an Index, and then that index's
-// size and checksum.
+// Renaming the draft is the commit.
 //
 // The folder's name may come to mean another store at any moment, so it's opened once, and its
 // files are reached only through that handle.
+part journal
+
 import bytes { Bytes }
 import crc
 import io
@@ -16,29 +17,6 @@ import ./failures { Damaged, StrayJournal, Unconfirmed }
 import ./first_page
 
 pub type PageNumber = u32
-
-data Index {
-  old_file_size: Size,
-  page_size: u16,
-  numbers: List<PageNumber>,  // In the order that the journal has them.
-  checksums: List<u32> = [],  // In the same order. A journal from an earlier version has none.
-
-  // How the page file began before the change. An earlier version left this out too.
-  old_first_page: List<u8> = [],
-}
-
-Index is Bytes { is_saved = true }
-
-const trailer_size = 12
-
-type Journal {
-  file: io.File,
-  old_file_size: Size,
-  old_first_page: List<u8>,
-  page_size: u16,
-  offsets: Map<PageNumber, Size> = Map(),
-  checksums: List<u32> = [],
-}
 
 // It holds the store's lock, which is on `pages`, until it's dropped. Readers share that, and a
 // writer has it alone.
@@ -113,58 +91,13 @@ pub fn open_to_change(path: Path) -> PageFile {
 
 fn committed_journal(folder: io.Folder) -> Journal? {
   file = folder.open("journal") catch io.Error { reason: :missing, .. } { return none }
-  index = read_index(file) else fail Damaged { problem: "its journal can't be read" }
-  var journal = Journal {
-    file,
-    old_file_size: index.old_file_size,
-    old_first_page: index.old_first_page,
-    page_size: index.page_size,
-    checksums: index.checksums,
-  }
-
-  for slot, number in index.numbers { journal.offsets[number] = slot * index.page_size }
-  journal
-}
-
-fn read_index(file: io.File) -> Index? {
-  end = try Size.of(file.size() - trailer_size)
-  trailer = try file.read_exact(end, trailer_size)
-  size = try Size.of(trailer.load_le64(0))
-  encoded = try file.read_exact(try Size.of(end - size), size)
-  if crc.crc32c(0, encoded) != trailer.load_le32(8) { return none }
-  bytes.try_decode<Index>(encoded)
-}
-
-// The pages that it's about to replace may be the only good ones left.
-fn Journal.verify_pages(self) {
-  for slot, checksum in @checksums {
-    page = @file.read_exact(slot * @page_size, @page_size)
-    if page.map(contents => crc.crc32c(0, contents)) != checksum {
-      fail Damaged { problem: "a page in its journal has the wrong checksum" }
-    }
-  }
-}
-
-// Whether these are the pages that it was written for, with any amount of it copied in.
-fn Journal.is_for(self, pages: io.File) -> Bool {
-  var new_file_size: Int = @old_file_size
-  for number, _ in @offsets {
-    new_file_size = max(new_file_size, (Int(number) + 1) * @page_size)
-  }
-
-  if not (@old_file_size <= pages.size() <= new_file_size) { return false }
-  if @old_first_page.is_empty() { return true }
-
-  stored = pages.read_exact(0, first_page.size) else return false
-  offset = @offsets.get(0) else return stored == @old_first_page
-  written = @file.read_exact(offset, first_page.size) else return false
-  first_page.may_be_between(stored, @old_first_page, written)
+  Journal.load(file)
 }
 
 // Returns a page's newest contents. Page 0 may be read with any size up to the real one.
 pub fn PageFile.read(self, number: PageNumber, page_size: u16) -> List<u8> {
-  page = if @journal is some(journal) and journal.offsets.get(number) is some(offset) {
-    journal.file.read_exact(offset, page_size)
+  page = if @journal is some(journal) and journal.has(number) {
+    journal.read(number, page_size)
   } else {
     @pages.read_exact(Int(number) * page_size, page_size)
   }
@@ -177,16 +110,13 @@ pub fn PageFile.begin(edit self, page_size: u16, old_first_page: [u8]) {
 
   @discard_draft()
   file = @folder.create_new("journal.draft", replacing: "pages")
-  @journal = Journal { file, old_file_size: @pages.size(), old_first_page, page_size }
+  index = Index { old_file_size: @pages.size(), page_size, numbers: [], old_first_page }
+  @journal = Journal { file, index }
 }
 
 pub fn PageFile.write(edit self, number: PageNumber, page: [u8]) {
   edit journal = @journal else panic("a change has begun")
-  next_offset = journal.offsets.size * journal.page_size
-  offset = journal.offsets.get_or_insert(number, next_offset)
-  journal.file.write_at(offset, page)
-  journal.checksums.grow_to(journal.offsets.size, 0)
-  journal.checksums[offset / journal.page_size] = crc.crc32c(0, page)
+  journal.write(number, page)
 }
 
 pub fn PageFile.discard_draft(self) { @folder.remove("journal.draft", durable: false) }
@@ -205,17 +135,7 @@ pub fn PageFile.commit(self) {
   claim if succeeds { io.Folder.sync returned _ }
 
   journal = @journal else panic("a change has begun")
-  index = Index {
-    old_file_size: journal.old_file_size,
-    page_size: journal.page_size,
-    numbers: journal.offsets.keys(),
-    checksums: journal.checksums,
-    old_first_page: journal.old_first_page,
-  }
-
-  encoded = bytes.encode(index)
-  ending = concat([encoded, u64(encoded.size).le_bytes(), crc.crc32c(0, encoded).le_bytes()])
-  journal.file.write_at(journal.offsets.size * journal.page_size, ending)
+  journal.write_index()
   journal.file.sync()
   if not (is_named(@pages, "pages", @folder) and journal.is_for(@pages)) {
     fail @pages.error(:changed)
@@ -247,9 +167,10 @@ pub fn PageFile.checkpoint(edit self) {
 
   // Blocks that an earlier try added, and then failed to sync, can't be trusted until they're cut
   // off.
-  if @pages.size() > journal.old_file_size { @pages.resize(journal.old_file_size) }
-  for number, _ in journal.offsets {
-    @pages.write_at(Int(number) * journal.page_size, @read(number, journal.page_size))
+  index = journal.index
+  if @pages.size() > index.old_file_size { @pages.resize(index.old_file_size) }
+  for number in index.numbers {
+    @pages.write_at(Int(number) * index.page_size, @read(number, index.page_size))
   }
 
   // If the pages have been removed, their journal would only be in the way of the next ones.
