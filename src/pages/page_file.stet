@@ -18,12 +18,15 @@ import ./first_page
 
 pub type PageNumber = u32
 
+// Only its writer sees a draft. A committed journal is part of the store, for every command.
+type JournalState = absent | draft(Journal) | committed(Journal)
+
 // It holds the store's lock, which is on `pages`, until it's dropped. Readers share that, and a
 // writer has it alone.
 pub type PageFile {
   folder: io.Folder,
   pages: io.File,
-  journal: Journal?,
+  journal: JournalState,
 
   // A writer locks the folder too. If `pages` is replaced, that keeps the new file's users away
   // from this one's journal.
@@ -50,14 +53,14 @@ pub fn open_to_read(path: Path) -> PageFile {
     folder = io.Folder.open_to_read(path)
     pages = folder.open("pages")
     pages.lock(shared: true)
-    var journal: Journal? = none
+    var journal = JournalState.absent
     if folder.exists("journal") {
       _folder_lock = folder.lock(shared: true)
       journal = committed_journal(folder)
     }
 
     if not is_named(pages, "pages", folder) { continue }
-    if journal is some(waiting) and not waiting.is_for(pages) {
+    if journal is :committed(waiting) and not waiting.is_for(pages) {
       waiting.verify_pages()  // A damaged journal can look like a stray one.
       fail StrayJournal { name: folder.name_of("journal") }
     }
@@ -80,7 +83,7 @@ pub fn open_to_change(path: Path) -> PageFile {
   if not is_named(pages, "pages", folder) { fail pages.error(:changed) }
 
   var file = PageFile { folder, pages, journal, folder_lock }
-  if file.journal is some(waiting) {
+  if file.journal is :committed(waiting) {
     waiting.verify_pages()
     file.folder.sync()  // Its writer may have been killed before the rename was durable.
     file.checkpoint()
@@ -89,14 +92,14 @@ pub fn open_to_change(path: Path) -> PageFile {
   file
 }
 
-fn committed_journal(folder: io.Folder) -> Journal? {
-  file = folder.open("journal") catch io.Error { reason: :missing, .. } { return none }
-  Journal.load(file)
+fn committed_journal(folder: io.Folder) -> JournalState {
+  file = folder.open("journal") catch io.Error { reason: :missing, .. } { return :absent }
+  :committed(Journal.load(file))
 }
 
 // Returns a page's newest contents. Page 0 may be read with any size up to the real one.
 pub fn PageFile.read(self, number: PageNumber, page_size: u16) -> List<u8> {
-  page = if @journal is some(journal) and journal.has(number) {
+  page = if @journal is :draft(journal) | :committed(journal) and journal.has(number) {
     journal.read(number, page_size)
   } else {
     @pages.read_exact(Int(number) * page_size, page_size)
@@ -106,27 +109,27 @@ pub fn PageFile.read(self, number: PageNumber, page_size: u16) -> List<u8> {
 }
 
 pub fn PageFile.begin(edit self, page_size: u16, old_first_page: [u8]) {
-  require @journal is none
+  require @journal is :absent
 
   @discard_draft()
   file = @folder.create_new("journal.draft", replacing: "pages")
   index = Index { old_file_size: @pages.size(), page_size, numbers: [], old_first_page }
-  @journal = Journal { file, index }
+  @journal = :draft(Journal { file, index })
 }
 
 pub fn PageFile.write(edit self, number: PageNumber, page: [u8]) {
-  edit journal = @journal else panic("a change has begun")
-  journal.write(number, page)
+  :draft(draft) = edit @journal else panic("a change has begun")
+  draft.write(number, page)
 }
 
 pub fn PageFile.discard_draft(self) { @folder.remove("journal.draft", durable: false) }
 
 // Once this returns, the change survives a kill or a power cut.
-pub fn PageFile.commit(self) {
+pub fn PageFile.commit(edit self) {
   // A journal gets its name only when it's on the disk, and that name is then synced too.
   claim before io.Folder.rename(_) {
     any io.File.sync(synced) returned _ {
-      @journal is some(draft) and synced.name == draft.file.name
+      old @journal is :draft(draft) and synced.name == draft.file.name
     }
   }
 
@@ -134,14 +137,15 @@ pub fn PageFile.commit(self) {
   claim before io.Folder.sync(_, path) { io.Folder.rename returned _ and path.is_empty() }
   claim if succeeds { io.Folder.sync returned _ }
 
-  journal = @journal else panic("a change has begun")
-  journal.write_index()
-  journal.file.sync()
-  if not (is_named(@pages, "pages", @folder) and journal.is_for(@pages)) {
+  :draft(draft) = replace(edit @journal, :absent) else panic("a change has begun")
+  draft.write_index()
+  draft.file.sync()
+  if not (is_named(@pages, "pages", @folder) and draft.is_for(@pages)) {
     fail @pages.error(:changed)
   }
 
   @folder.rename("journal.draft", "journal", durable: false)
+  @journal = :committed(draft)
   @folder.sync() catch cause { fail Unconfirmed { cause } }
 }
 
@@ -162,7 +166,7 @@ pub fn PageFile.checkpoint(edit self) {
   claim before io.File.resize(_, _) { Journal.is_for returned true }
   claim before io.Folder.remove(_) { Journal.is_for returned true }
 
-  journal = @journal else panic("a change has been committed")
+  :committed(journal) = @journal else panic("a change has been committed")
   if not journal.is_for(@pages) { fail StrayJournal { name: @folder.name_of("journal") } }
 
   // Blocks that an earlier try added, and then failed to sync, can't be trusted until they're cut
@@ -178,5 +182,5 @@ pub fn PageFile.checkpoint(edit self) {
 
   // If a power cut brings the journal back, it's still the latest, since each commit replaces it.
   if is_named(journal.file, "journal", @folder) { @folder.remove("journal", durable: false) }
-  @journal = none
+  @journal = :absent
 }

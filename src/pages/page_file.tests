@@ -136,7 +136,7 @@ test "a journal that a power cut brings back never undoes a later change" {
 
 test "a commit whose last sync failed says that its change was made" {
   create("store", page_of('a'))
-  file = draft_change()
+  var file = draft_change()
   Disk.syncs_before_failure = 1
   expect file.commit() fails Unconfirmed { .. }
   _ = take file
