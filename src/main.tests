@@ -12,31 +12,84 @@ const polynesian = "((Samoan,(Māori,Hawaiʻi)Eastern)Nuclear,(Tongan,Niuean)Ton
 const malaita = "('''Are''are','Sa''a',(Lau,Kwaio))Malaita;\n"
 const samples = "{polynesian}{malaita}"
 
-// Runs a test's commands on a machine whose store, s, has the two samples.
-fn with_store(scene: fn()) {
-  scenarios.run(main, autostart: false, files: [("samples", samples)], () => {
-    expect output_of("init") == ""
-    expect output_of("add samples") == "added trees 1 to 2\n"
+// Runs a test's commands on a machine that has no store yet.
+fn with_machine(scene: fn()) { scenarios.run(main, autostart: false, scene) }
+
+// Here the store s has just these trees, and so does the file `trees`.
+fn with_trees(text: Str, scene: fn()) {
+  with_machine(() => {
+    new_store("s", text)
     scene()
   })
 }
 
-fn output_of(command: Str, input: Str = "") -> Text {
+fn with_samples(scene: fn()) { with_trees(samples, scene) }
+
+// Adds the trees by way of the file `trees`.
+fn new_store(store: Str, text: Str) {
+  write_file("trees", text)
+  expect output_of("init", store: store) == ""
+  _ = output_of("add trees", store: store)
+}
+
+// What a command prints. It has to succeed, with no warning.
+fn output_of(command: Str, input: Str = "", store: Str = "s") -> Text {
   // The simulated machine takes arguments in the form that the real one gives them to main.
-  outcome = run_command(system.decode_file_name("s {command}"), input)
+  outcome = run_command(system.decode_file_name("{store} {command}"), input)
   expect outcome == CommandResult { stdout: outcome.stdout }
   outcome.stdout
 }
 
 fn expect_failure(command: Str, exit_code: Int, message: Str, input: Str = "") {
-  before = read_file_bytes("s/pages")
+  before = pages_of("s")
   expect run_command("s {command}", input)
     == CommandResult { exit_code, stderr: "famtree: {message}\n" }
-  expect read_file_bytes("s/pages") == before and read_file_bytes("s/journal") is none
+  expect pages_of("s") == before and journal_of("s") is none
+}
+
+fn pages_of(store: Str) -> List<u8> {
+  read_file_bytes("{store}/pages") else panic("the store exists")
+}
+
+fn journal_of(store: Str) -> List<u8>? { read_file_bytes("{store}/journal") }
+
+// The store also has to pass its check, and have no leftover files.
+fn trees_in(store: Str) -> Text {
+  names = main_host().run_function(() => io.list_names("./{store}") catch e { panic("{e}") })
+  expect names.all(name => name is "pages" | "journal")
+  _ = output_of("check", store: store)
+  output_of("print", store: store)
+}
+
+// Makes a change whose copy out of the journal fails, so that the journal stays.
+fn leave_journal(command: Str, input: Str = "", store: Str = "s") {
+  main_host().edit_disk(disk => { disk.syncs_before_failure = 2 })
+  expect run_command("{store} {command}", input).exit_code == 0
+  main_host().edit_disk(disk => { disk.syncs_before_failure = none })
+}
+
+// Pauses a command on s before each of its file operations in turn, and runs `meanwhile` there.
+// Returns both results, or none if the command had already ended.
+fn pause_at_each_operation<T: Owned>(
+  command: Str,
+  input: Str,
+  meanwhile: concurrent fn() -> T,
+) -> (CommandResult, T)? {
+  last_operation = 90
+  operation = each(1..=last_operation)
+  (outcome, interruption) = sim.pause_at_file_operation(
+    operation,
+    1m,
+    () => run_command("s {command}", input),
+    _ => meanwhile(),
+  )
+
+  expect interruption is none or operation < last_operation
+  (outcome, try interruption)
 }
 
 test "trees are added and printed back" with scenarios {
-  with_store(() => {
+  with_samples(() => {
     expect output_of("add - --drop-lengths", "\u{feff}(a:1, b:2);") == "added tree 3\n"
     expect output_of("add -") == "added no trees\n"
     expect output_of("print") == "{samples}(a,b);\n"
@@ -45,9 +98,9 @@ test "trees are added and printed back" with scenarios {
 
 test "one byte order mark is dropped from a file or a pipe, by add and by batch" with scenarios {
   with_trees("", () => {
-    write_file("trees", "\u{feff}\u{feff}Lau;")
+    write_file("marked", "\u{feff}\u{feff}Lau;")
     write_file("batch", "\u{feff}group 1 Malaita\n")
-    expect output_of("add trees") == "added tree 1\n"
+    expect output_of("add marked") == "added tree 1\n"
     expect output_of("batch batch") == "made 1 change\n"
     expect output_of("batch -", "\u{feff}group 1 Oceanic\n") == "made 1 change\n"
     expect output_of("print") == "(('\u{feff}Lau')Malaita)Oceanic;\n"
@@ -55,7 +108,7 @@ test "one byte order mark is dropped from a file or a pipe, by add and by batch"
 }
 
 test "a name that starts like a byte order mark is copied whole" with scenarios {
-  with_store(() => {
+  with_samples(() => {
     _ = output_of("add -", "'\u{feff}Lau';")
     _ = output_of("add -", output_of("print 3"))
     expect output_of("find \u{feff}Lau") == "3:1\n4:1\n"
@@ -71,7 +124,7 @@ fn odd_names() -> List<Text> {
 }
 
 test "any name survives being printed and added again" with scenarios {
-  with_store(
+  with_samples(
     () => for name in odd_names() {
       _ = output_of("add -", "'{name.replace("'", "''")}';")
       _ = output_of("add -", output_of("print 3"))
@@ -83,14 +136,14 @@ test "any name survives being printed and added again" with scenarios {
 }
 
 test "a name in the last private-use plane can be typed" with scenarios {
-  with_store(() => {
+  with_samples(() => {
     _ = output_of("batch -", "rename 2/Lau \u{10fe80}\n")
     expect output_of("print 2:3") == "\u{10fe80};\n"
   })
 }
 
 test "any name can be set, found and addressed, as an argument or in a batch" with scenarios {
-  with_store(
+  with_samples(
     () => for name in odd_names() {
       quoted = shlex.quote(name)
       _ = output_of("change rename 2:3 -- {quoted}")
@@ -104,7 +157,7 @@ test "any name can be set, found and addressed, as an argument or in a batch" wi
 }
 
 test "a node is found by its name or its number" with scenarios {
-  with_store(() => {
+  with_samples(() => {
     expect output_of("print 2") == malaita
     expect output_of("print 1/Eastern") == "(Māori,Hawaiʻi)Eastern;\n"
     expect output_of(`find "Sa'a"`) == "2:2\n" and output_of("print 2:2") == "'Sa''a';\n"
@@ -127,7 +180,7 @@ test "a node is found by its name or its number" with scenarios {
 }
 
 test "only nodes of one tree have a common ancestor" with scenarios {
-  with_store(() => {
+  with_samples(() => {
     expect output_of("ancestor 1/Hawaiʻi 1/Samoan") == output_of("show 1/Nuclear")
     expect output_of("ancestor 1/Māori 1/Nuclear") == output_of("show 1/Nuclear")
     expect run_command("s ancestor 2/Lau 2/Kwaio --count-reads") == CommandResult {
@@ -140,7 +193,7 @@ test "only nodes of one tree have a common ancestor" with scenarios {
 }
 
 test "a branch moves with its names, within a tree or between trees" with scenarios {
-  with_store(() => {
+  with_samples(() => {
     expect output_of("change move 1/Eastern before 1/Niuean") == "moved to 1:6\n"
     expect output_of("print 1")
       == "((Samoan)Nuclear,(Tongan,(Māori,Hawaiʻi)Eastern,Niuean)Tongic)Polynesian;\n"
@@ -156,7 +209,7 @@ test "a branch moves with its names, within a tree or between trees" with scenar
 }
 
 test "a branch is regrafted onto an edge, by group, move and ungroup" with scenarios {
-  with_store(() => {
+  with_samples(() => {
     expect output_of("change group 1/Tongan") == "grouped under 1:7\n"
     _ = output_of("change move 1/Samoan after 1/Tongan")
     expect output_of("change ungroup 1/Nuclear") == "ungrouped\n"
@@ -198,17 +251,17 @@ test "trees from another program's file are rearranged, searched and printed" wi
 }
 
 test "a store can be emptied and filled again" with scenarios {
-  with_store(() => {
+  with_samples(() => {
     expect output_of("change delete 1") == "deleted 9 nodes\n" and output_of("print 1") == malaita
     _ = output_of("change delete 1")
     expect output_of("check") == "trees: 0\nnodes: 0\npages: 0 of shape, 0 of names, 2 free\n"
-    _ = output_of("add samples")
-    expect output_of("print") == samples and read_file_bytes("s/pages")?.size == 3 * 4096
+    expect output_of("add trees") == "added trees 1 to 2\n"
+    expect output_of("print") == samples and pages_of("s").size == 3 * 4096
   })
 }
 
 test "a move into a node's own descendants is refused" with scenarios {
-  with_store(
+  with_samples(
     () => for place in ["under 1/Nuclear", "under 1/Māori", "before 1/Samoan", "after 1/Eastern"] {
       expect_failure("change move 1/Nuclear {place}", 1, "a node can't move into its own subtree")
     }
@@ -237,23 +290,23 @@ test "branches and roots trade places, one swap at a time or in a batch" with sc
 }
 
 test "swapping two roots exchanges their trees' numbers" with scenarios {
-  with_store(() => {
+  with_samples(() => {
     expect output_of("change swap 1 2") == "swapped to 2:9 and 1:6\n"
     expect output_of("print") == "{malaita}{polynesian}"
   })
 }
 
 test "swapping a node with itself changes nothing" with scenarios {
-  with_store(() => {
-    before = read_file_bytes("s/pages")
+  with_samples(() => {
+    before = pages_of("s")
     expect output_of("change swap 1/Eastern 1:4") == "swapped to 1:4 and 1:4\n"
     expect output_of("batch -", "swap 2 2/Malaita\n") == "made 1 change\n"
-    expect read_file_bytes("s/pages") == before
+    expect pages_of("s") == before
   })
 }
 
 test "a swap needs two nodes, neither of which is below the other" with scenarios {
-  with_store(() => {
+  with_samples(() => {
     for pair in ["1/Nuclear 1/Samoan", "1/Hawaiʻi 1/Nuclear", "1 1/Tongic", "2/Kwaio 2"] {
       expect_failure("change swap {pair}", 1, "a node can't move into its own subtree")
     }
@@ -270,7 +323,7 @@ test "a swap needs two nodes, neither of which is below the other" with scenario
   })
 }
 
-const swap_script = """
+const sample_batch = """
   # Is Samoan closer to Niuean than Tongan is?
   move 1/Samoan before 1/Tongan
 
@@ -279,8 +332,8 @@ const swap_script = """
   """
 
 test "a batch makes its changes in order" with scenarios {
-  with_store(() => {
-    expect output_of("batch -", swap_script) == "made 3 changes\n"
+  with_samples(() => {
+    expect output_of("batch -", sample_batch) == "made 3 changes\n"
     expect output_of("print 1")
       == "((Tongan,(Māori,Hawaiʻi)Eastern)Nuclear,(Samoan,Niuean)Tongic)Polynesian;\n"
     expect output_of(`find "Sa'a"`) == ""
@@ -288,7 +341,7 @@ test "a batch makes its changes in order" with scenarios {
 }
 
 test "a batch's line may end with an escaped space" with scenarios {
-  with_store(() => {
+  with_samples(() => {
     _ = output_of("batch -", "rename 2/Lau Lau\\ \n")
     expect output_of("print 2:3") == "'Lau ';\n"
   })
@@ -302,7 +355,9 @@ test "one refused line undoes its whole batch" with scenarios {
     ("delete 2/Sa'a", "a quote is left open"),
     ("print 1", "unknown command print"),
   )
-  with_store(() => expect_failure("batch -", 1, "line 6: {reason}", input: "{swap_script}{line}\n"))
+  with_samples(
+    () => expect_failure("batch -", 1, "line 6: {reason}", input: "{sample_batch}{line}\n")
+  )
 }
 
 fn expect_unfinished(script: Str, line: Int) {
@@ -361,7 +416,7 @@ test "wherever a file of trees is cut, its whole trees are added or none" with s
 }
 
 test "check prints the store's sizes" with scenarios {
-  with_store(() => {
+  with_samples(() => {
     _ = output_of("add -", "(,,);".repeat(4000))
     expect output_of("check")
       == "trees: 4002\nnodes: 16015\npages: 1 of shape, 1 of names, 0 free\nshape bits per node: 2.05\n"
@@ -375,15 +430,6 @@ const candidates = """
   (((Samoan,Tongan),Niuean),(Hawaiian,Māori,'Rapa Nui'));
   (Māori,Hawaiian)Eastern;
   """
-
-// Here s has just these trees.
-fn with_trees(text: Str, scene: fn()) {
-  scenarios.run(main, autostart: false, () => {
-    expect output_of("init") == ""
-    _ = output_of("add -", text)
-    scene()
-  })
-}
 
 test "support counts among the selected trees that have all the languages" with scenarios {
   with_trees(candidates, () => {
@@ -489,17 +535,17 @@ test "distance needs two trees of the same languages" with scenarios {
 }
 
 test "each kind of failure has its exit code" with scenarios {
-  with_store(() => {
+  with_samples(() => {
     expect_failure("add -", 1, "line 2, byte 2: a `)` has no `(`", input: "a;\nb);")
     expect run_command("s fell").exit_code == 2
     expect_failure("add absent", 3, `"absent": no such file or folder`)
     expect run_command("s init").exit_code == 3 and run_command("absent print").exit_code == 3
     expect output_of("print") == samples
 
-    var pages = read_file_bytes("s/pages") else panic("the store exists")
+    var pages = pages_of("s")
     pages[4096 + 6] ^= 2
     write_file("s/pages", pages)
-    for command in ["print", "check", "add samples"] {
+    for command in ["print", "check", "add trees"] {
       expect_failure(command, 3, "the store is damaged: page 1 has the wrong checksum")
     }
 
@@ -510,7 +556,7 @@ test "each kind of failure has its exit code" with scenarios {
 test "when syncs start to fail, the exit code says whether the change was made" with scenarios {
   // The journal is synced first, then the folder, and then the pages.
   (good_syncs, exit_code, survivor) = each((0, 3, samples), (1, 4, malaita), (2, 0, malaita))
-  with_store(() => {
+  with_samples(() => {
     main_host().edit_disk(disk => { disk.syncs_before_failure = good_syncs })
     expect run_command("s change delete 1").exit_code == exit_code
     expect output_of("print") == survivor
@@ -518,7 +564,7 @@ test "when syncs start to fail, the exit code says whether the change was made" 
 }
 
 test "a command that's waiting for its input holds nobody up" with scenarios {
-  with_store(() => {
+  with_samples(() => {
     adding = start_command("s add -")
     expect adding.wait_for_exit(1s) is none
     adding.type_text(output_of("print"))
@@ -529,7 +575,7 @@ test "a command that's waiting for its input holds nobody up" with scenarios {
 
 table Concurrent | arguments: Str {
   print          | "s print"
-  add            | "s add samples"
+  add            | "s add trees"
   move           | "s change move 1/Nuclear under 1/Tongic"
   reverse_move   | "s change move 1/Tongic under 1/Nuclear"
   swap           | "s change swap 1/Tongic 2"
@@ -539,7 +585,7 @@ test "two commands at once act as if one ran after the other" (
   first: Concurrent,
   second: Concurrent,
 ) with scenarios {
-  with_store(() => check_concurrent(first.arguments, second.arguments, reads: ["s print"]))
+  with_samples(() => check_concurrent(first.arguments, second.arguments, reads: ["s print"]))
 }
 
 table Comparison | arguments: Str {
@@ -563,15 +609,14 @@ test "a comparison sees all of a batch that runs at the same time, or none" with
 
 test "a comparison reads through a waiting journal, and leaves it as it is" with scenarios {
   with_trees(candidates, () => {
-    main_host().edit_disk(disk => { disk.syncs_before_failure = 2 })
-    expect run_command("s change delete 1").exit_code == 0
-    (pages, journal) = (read_file_bytes("s/pages"), read_file_bytes("s/journal"))
+    leave_journal("change delete 1")
+    (pages, journal) = (pages_of("s"), journal_of("s"))
     expect output_of("support --list Tongan Niuean") == "1:3\n2:4\n"
     expect output_of("consensus --to 3")
       == "((Hawaiian,Māori,'Rapa Nui')100,((Niuean,Tongan)66,Samoan)66);\n"
     expect output_of("distance 2 1") == "distance: 4\n2:5\n2:8\n1:6\n1:12\n"
     expect journal is not none
-    expect (read_file_bytes("s/pages"), read_file_bytes("s/journal")) == (pages, journal)
+    expect (pages_of("s"), journal_of("s")) == (pages, journal)
   })
 }
 
@@ -581,7 +626,7 @@ test "a comparison reports damage to the selected trees, and doesn't read the ot
   long_name = "a".repeat(20_000)
   with_trees(candidates.replace("Samoan", long_name) + "{long_name.upper_ascii()};", () => {
     answer = run_command("s {command} --count-reads")
-    intact = read_file_bytes("s/pages") else panic("the store exists")
+    intact = pages_of("s")
     var reported = 0
     for page in 1..intact.size / 4096 {
       var pages = copy intact
@@ -603,48 +648,34 @@ test "a comparison reports damage to the selected trees, and doesn't read the ot
 }
 
 test "whatever fails, all of a file's trees are added or none" with scenarios {
-  with_store(() => {
+  with_samples(() => {
     write_file("many", samples.repeat(120))
     check_all_or_nothing("s add many", reads: ["s print"])
   })
 }
 
 test "whatever fails, a move happens whole or not at all" with scenarios {
-  with_store(() => {
+  with_samples(() => {
     _ = output_of("add -", samples.repeat(120))
     check_all_or_nothing("s change move 1/Nuclear under 200", reads: ["s print", "s check"])
   })
 }
 
 test "whatever fails, a swap happens whole or not at all" with scenarios {
-  with_store(() => {
+  with_samples(() => {
     _ = output_of("add -", samples.repeat(120))
     check_all_or_nothing("s change swap 1/Nuclear 200", reads: ["s print", "s check"])
   })
 }
 
 test "whatever fails, a batch happens whole or not at all" with scenarios {
-  with_store(() => check_all_or_nothing("s batch -", swap_script, reads: ["s print", "s check"]))
+  with_samples(() => check_all_or_nothing("s batch -", sample_batch, reads: ["s print", "s check"]))
 }
 
 const old_tree = "(A,B)Old;\n"
 
 // It fills several pages, so that a small change's journal doesn't hold all of it.
 const new_tree = "({"Samoan".repeat(4000)},Tongan)New;\n"
-
-fn trees_in(store: Path) -> Text {
-  names = main_host().run_function(() => io.list_names(store) catch e { panic("{e}") })
-  expect names.all(name => name is "pages" | "journal")
-  expect run_command("{store} check").exit_code == 0
-  run_command("{store} print").stdout
-}
-
-// Makes a change whose copy out of the journal fails, so that the journal stays.
-fn leave_journal(command: Str, input: Str = "") {
-  main_host().edit_disk(disk => { disk.syncs_before_failure = 2 })
-  expect run_command(command, input).exit_code == 0
-  main_host().edit_disk(disk => { disk.syncs_before_failure = none })
-}
 
 // The ways for the store `new` to take the name `s`. What's left of the other is then in `old`.
 table Replacement | keeps_old: Bool | moves_folder: Bool {
@@ -657,10 +688,12 @@ table Replacement | keeps_old: Bool | moves_folder: Bool {
 }
 
 fn Replacement.prepare(self) {
-  expect run_command("s init").exit_code == 0 and run_command("new init").exit_code == 0
-  _ = output_of("add -", old_tree)
-  expect run_command("new add -", new_tree).exit_code == 0
-  if @moves_folder { leave_journal("new change rename 1 New") }
+  new_store("s", old_tree)
+  new_store("new", new_tree)
+
+  // A folder brings a waiting journal with it, so that a command that mixes up the two stores has
+  // one to misread, overwrite or remove. Where only `pages` moves, it would be left behind.
+  if @moves_folder { leave_journal("change rename 1 New", store: "new") }
 
   if self is :relink {
     main_host().run_function(() => {
@@ -694,23 +727,14 @@ fn Replacement.apply(self) {
 // none if the command had already ended.
 fn replace_during(replacement: Replacement, command: Str) -> (CommandResult, Text)? {
   (rival, added) = each(("s add -", "Second;\n"), ("s check", ""))
-  last_operation = 90
-  operation = each(1..=last_operation)
   replacement.prepare()
-  (outcome, started) = sim.pause_at_file_operation(
-    operation,
-    1m,
-    () => run_command(command, "First;"),
-    _ => {
-      main_host().run_function(() => replacement.apply() catch e { panic("{e}") })
-      process = start_command(rival, piped_input: added.bytes)
-      _ = process.wait_for_exit(1s)
-      process
-    },
-  )
+  (outcome, process) = try pause_at_each_operation(command, "First;", () => {
+    main_host().run_function(() => replacement.apply() catch e { panic("{e}") })
+    started = start_command(rival, piped_input: added.bytes)
+    _ = started.wait_for_exit(1s)
+    started
+  })
 
-  expect started is none or operation < last_operation
-  process = try started
   expect process.wait_for_exit(1m) == 0 and process.stderr() == ""
   (outcome, added)
 }
@@ -719,8 +743,8 @@ test "however its store is replaced, a change is made to one store or none, and 
     with scenarios {
   set_time_limit(120s)
   replacement = each(Replacement.all)
-  scenarios.run(main, autostart: false, () => {
-    (outcome, added) = replace_during(replacement, "s add -") else return
+  with_machine(() => {
+    (outcome, added) = replace_during(replacement, "add -") else return
     expect outcome.exit_code is 0 | 3
 
     first = if outcome.exit_code == 0 { "First;\n" } else { "" }
@@ -738,8 +762,8 @@ test "however its store is replaced, a change is made to one store or none, and 
 test "however its store is replaced, a reader prints the trees of one store" with scenarios {
   set_time_limit(120s)
   replacement = each(Replacement.all)
-  scenarios.run(main, autostart: false, () => {
-    (outcome, added) = replace_during(replacement, "s print") else return
+  with_machine(() => {
+    (outcome, added) = replace_during(replacement, "print") else return
 
     // It may have looked in the old folder once that was empty.
     missing = "famtree: \"s/pages\": no such file or folder\n"
@@ -752,13 +776,9 @@ test "however its store is replaced, a reader prints the trees of one store" wit
   })
 }
 
-fn pages_of(store: Str) -> List<u8> {
-  read_file_bytes("{store}/pages") else panic("the store exists")
-}
-
 // Every command refuses the journal in s, and moving it aside brings back these trees.
 fn expect_stray_journal(trees: Str) {
-  before = (pages_of("s"), read_file_bytes("s/journal"))
+  before = (pages_of("s"), journal_of("s"))
   for command in ["print", "check", "consensus", "add -", "change delete 9", "batch -"] {
     expect run_command("s {command}") == CommandResult {
       exit_code: 3,
@@ -766,7 +786,7 @@ fn expect_stray_journal(trees: Str) {
     }
   }
 
-  expect (pages_of("s"), read_file_bytes("s/journal")) == before
+  expect (pages_of("s"), journal_of("s")) == before
   remove_file("s/journal")
   expect trees_in("s") == trees
 }
@@ -777,7 +797,7 @@ test "a restored backup isn't overwritten by a leftover journal" with scenarios 
   with_trees(good, () => {
     backup = pages_of("s")
     _ = output_of("add -", added)
-    leave_journal("s add -", added)
+    leave_journal("add -", added)
     write_file("s/pages", backup)
     expect_stray_journal(good)
   })
@@ -796,16 +816,16 @@ table Step  | arguments: Str        | input: Str {
 type History = List<Step> where it.size <= 4
 
 // Makes a store, and returns its pages and its trees before each step and after the last.
-fn states_of(store: Path, history: History) -> List<(List<u8>, Text)> {
-  expect run_command("{store} init").exit_code == 0
-  var states: List<(List<u8>, Text)> = [(pages_of("{store}"), "")]
-  expect run_command("{store} add -", old_tree).exit_code == 0
+fn states_of(store: Str, history: History) -> List<(List<u8>, Text)> {
+  _ = output_of("init", store: store)
+  var states: List<(List<u8>, Text)> = [(pages_of(store), "")]
+  _ = output_of("add -", old_tree, store)
   for step in history {
-    states.push((pages_of("{store}"), trees_in(store)))
-    expect run_command("{store} {step.arguments}", step.input).exit_code == 0
+    states.push((pages_of(store), trees_in(store)))
+    _ = output_of(step.arguments, step.input, store)
   }
 
-  states.push((pages_of("{store}"), trees_in(store)))
+  states.push((pages_of(store), trees_in(store)))
   states
 }
 
@@ -813,11 +833,11 @@ test "a journal is refused by the other states of its store, and by every other 
   history: History,
   last: Step,
 ) with scenarios {
-  scenarios.run(main, autostart: false, () => {
+  with_machine(() => {
     (own, twins) = (states_of("s", history), states_of("twin", history))
     just_before = pages_of("s")
-    leave_journal("s {last.arguments}", last.input)
-    journal = read_file_bytes("s/journal") else panic("it was left")
+    leave_journal(last.arguments, last.input)
+    journal = journal_of("s") else panic("it was left")
     _ = output_of("change swap 1/A 1/B")
     later = (pages_of("s"), trees_in("s"))
     for (pages, trees) in own.filter(((pages, _)) => pages != just_before) + twins + [later] {
@@ -836,11 +856,11 @@ test "a store's own journal is recovered, however far its copying got" (
   last: Step,
   seed: u32,
 ) with scenarios {
-  scenarios.run(main, autostart: false, () => {
+  with_machine(() => {
     _ = states_of("s", history)
     before = pages_of("s")
-    leave_journal("s {last.arguments}", last.input)
-    journal = read_file_bytes("s/journal") else panic("it was left")
+    leave_journal(last.arguments, last.input)
+    journal = journal_of("s") else panic("it was left")
     trees = trees_in("s")
     _ = output_of("batch -")
     after = pages_of("s")
@@ -864,33 +884,25 @@ test "a store's own journal is recovered, however far its copying got" (
     write_file("s/journal", journal)
     expect trees_in("s") == trees
     _ = output_of("batch -")
-    expect pages_of("s") == after and read_file_bytes("s/journal") is none
+    expect pages_of("s") == after and journal_of("s") is none
   })
 }
 
 test "a backup that's copied over a running change's pages is left as it is" with scenarios {
-  last_operation = 90
-  operation = each(1..=last_operation)
   with_trees(old_tree, () => {
     backup = pages_of("s")
     _ = output_of("change swap 1/A 1/B")
-    (outcome, was_committed) = sim.pause_at_file_operation(
-      operation,
-      1m,
-      () => run_command("s add -", "First;"),
-      _ => {
-        // Nothing but a lock could stop a copy out of the journal that's under way.
-        if read_file_bytes("s/journal") is not none { return true }
-        main_host().run_function(() => {
-          io.open_to_write("s/pages").write_at(0, backup) catch e { panic("{e}") }
-        })
+    (outcome, was_copied) = pause_at_each_operation("add -", "First;", () => {
+      // Nothing but a lock could stop a copy out of the journal that's under way.
+      if journal_of("s") is not none { return false }
+      main_host().run_function(() => {
+        io.open_to_write("s/pages").write_at(0, backup) catch e { panic("{e}") }
+      })
 
-        false
-      },
-    )
+      true
+    }) else return
 
-    expect was_committed is none or operation < last_operation
-    if was_committed != false { return }
+    if not was_copied { return }
     remove_file("s/journal")
     expect trees_in("s") == old_tree
       or (outcome.exit_code == 0 and trees_in("s") == "{old_tree}First;\n")
