@@ -1,22 +1,25 @@
 // These tests run the real main on a simulated machine.
-import file_details
-import random
-import server/scenarios {
-  CommandResult, check_all_or_nothing, check_concurrent, main_host, read_file_bytes, remove_file,
-  run_command, start_command, write_file,
-}
 import shlex
 import sim
+import server/scenarios {
+  CommandResult, check_all_or_nothing, check_concurrent, main_host, read_file_bytes, run_command,
+  start_command, write_file,
+}
 
-const polynesian = "((Samoan,(Māori,Hawaiʻi)Eastern)Nuclear,(Tongan,Niuean)Tongic)Polynesian;\n"
+pub const polynesian = "((Samoan,(Māori,Hawaiʻi)Eastern)Nuclear,(Tongan,Niuean)Tongic)Polynesian;\n"
 const malaita = "('''Are''are','Sa''a',(Lau,Kwaio))Malaita;\n"
-const samples = "{polynesian}{malaita}"
+pub const samples = "{polynesian}{malaita}"
+
+pub const old_tree = "(A,B)Old;\n"
+
+// It fills several pages, so that a small change's journal doesn't hold all of it.
+pub const new_tree = "({"Samoan".repeat(4000)},Tongan)New;\n"
 
 // Runs a test's commands on a machine that has no store yet.
-fn with_machine(scene: fn()) { scenarios.run(main, autostart: false, scene) }
+pub fn with_machine(scene: fn()) { scenarios.run(main, autostart: false, scene) }
 
 // Here the store s has just these trees, and so does the file `trees`.
-fn with_trees(text: Str, scene: fn()) {
+pub fn with_trees(text: Str, scene: fn()) {
   with_machine(() => {
     new_store("s", text)
     scene()
@@ -26,14 +29,14 @@ fn with_trees(text: Str, scene: fn()) {
 fn with_samples(scene: fn()) { with_trees(samples, scene) }
 
 // Adds the trees by way of the file `trees`.
-fn new_store(store: Str, text: Str) {
+pub fn new_store(store: Str, text: Str) {
   write_file("trees", text)
   expect output_of("init", store: store) == ""
   _ = output_of("add trees", store: store)
 }
 
 // What a command prints. It has to succeed, with no warning.
-fn output_of(command: Str, input: Str = "", store: Str = "s") -> Text {
+pub fn output_of(command: Str, input: Str = "", store: Str = "s") -> Text {
   // The simulated machine takes arguments in the form that the real one gives them to main.
   outcome = run_command(system.decode_file_name("{store} {command}"), input)
   expect outcome == CommandResult { stdout: outcome.stdout }
@@ -47,14 +50,14 @@ fn expect_failure(command: Str, exit_code: Int, message: Str, input: Str = "") {
   expect pages_of("s") == before and journal_of("s") is none
 }
 
-fn pages_of(store: Str) -> List<u8> {
+pub fn pages_of(store: Str) -> List<u8> {
   read_file_bytes("{store}/pages") else panic("the store exists")
 }
 
-fn journal_of(store: Str) -> List<u8>? { read_file_bytes("{store}/journal") }
+pub fn journal_of(store: Str) -> List<u8>? { read_file_bytes("{store}/journal") }
 
 // The store also has to pass its check, and have no leftover files.
-fn trees_in(store: Str) -> Text {
+pub fn trees_in(store: Str) -> Text {
   names = main_host().run_function(() => io.list_names("./{store}") catch e { panic("{e}") })
   expect names.all(name => name is "pages" | "journal")
   _ = output_of("check", store: store)
@@ -62,7 +65,7 @@ fn trees_in(store: Str) -> Text {
 }
 
 // Makes a change whose copy out of the journal fails, so that the journal stays.
-fn leave_journal(command: Str, input: Str = "", store: Str = "s") {
+pub fn leave_journal(command: Str, input: Str = "", store: Str = "s") {
   main_host().edit_disk(disk => { disk.syncs_before_failure = 2 })
   expect run_command("{store} {command}", input).exit_code == 0
   main_host().edit_disk(disk => { disk.syncs_before_failure = none })
@@ -70,7 +73,7 @@ fn leave_journal(command: Str, input: Str = "", store: Str = "s") {
 
 // Pauses a command on s before each of its file operations in turn, and runs `meanwhile` there.
 // Returns both results, or none if the command had already ended.
-fn pause_at_each_operation<T: Owned>(
+pub fn pause_at_each_operation<T: Owned>(
   command: Str,
   input: Str,
   meanwhile: concurrent fn() -> T,
@@ -670,241 +673,4 @@ test "whatever fails, a swap happens whole or not at all" with scenarios {
 
 test "whatever fails, a batch happens whole or not at all" with scenarios {
   with_samples(() => check_all_or_nothing("s batch -", sample_batch, reads: ["s print", "s check"]))
-}
-
-const old_tree = "(A,B)Old;\n"
-
-// It fills several pages, so that a small change's journal doesn't hold all of it.
-const new_tree = "({"Samoan".repeat(4000)},Tongan)New;\n"
-
-// The ways for the store `new` to take the name `s`. What's left of the other is then in `old`.
-table Replacement | keeps_old: Bool | moves_folder: Bool {
-  remove          | false           | true
-  rename          | true            | true
-  relink          | true            | true
-  remove_files    | false           | false
-  remove_pages    | false           | false
-  rename_pages    | true            | false
-}
-
-fn Replacement.prepare(self) {
-  new_store("s", old_tree)
-  new_store("new", new_tree)
-
-  // A folder brings a waiting journal with it, so that a command that mixes up the two stores has
-  // one to misread, overwrite or remove. Where only `pages` moves, it would be left behind.
-  if @moves_folder { leave_journal("change rename 1 New", store: "new") }
-
-  if self is :relink {
-    main_host().run_function(() => {
-      (io.rename("s", "old"), file_details.make_symlink("old", "s")) catch e { panic("{e}") }
-    })
-  }
-}
-
-fn Replacement.apply(self) {
-  match self {
-    :remove => io.remove_tree("s")
-    :rename => io.rename("s", "old")
-    :relink => io.remove("s")
-    :remove_files => for name in io.list_names("s") { io.remove("s/{name}") }
-    :remove_pages => {}
-    :rename_pages => {
-      io.make_folders("old")
-      io.rename("s/pages", "old/pages")
-    }
-  }
-
-  match self {
-    :remove | :rename => io.rename("new", "s")
-    :relink => file_details.make_symlink("new", "s")
-    :remove_files | :remove_pages | :rename_pages => io.rename("new/pages", "s/pages")
-  }
-}
-
-// Replaces the store before each of a command's file operations in turn. A rival starts there and
-// then, and has to succeed. Returns the command's outcome and the trees that the rival added, or
-// none if the command had already ended.
-fn replace_during(replacement: Replacement, command: Str) -> (CommandResult, Text)? {
-  (rival, added) = each(("s add -", "Second;\n"), ("s check", ""))
-  replacement.prepare()
-  (outcome, process) = try pause_at_each_operation(command, "First;", () => {
-    main_host().run_function(() => replacement.apply() catch e { panic("{e}") })
-    started = start_command(rival, piped_input: added.bytes)
-    _ = started.wait_for_exit(1s)
-    started
-  })
-
-  expect process.wait_for_exit(1m) == 0 and process.stderr() == ""
-  (outcome, added)
-}
-
-test "however its store is replaced, a change is made to one store or none, and says which"
-    with scenarios {
-  set_time_limit(120s)
-  replacement = each(Replacement.all)
-  with_machine(() => {
-    (outcome, added) = replace_during(replacement, "add -") else return
-    expect outcome.exit_code is 0 | 3
-
-    first = if outcome.exit_code == 0 { "First;\n" } else { "" }
-    current = trees_in("s")
-    went_to_old = current == "{new_tree}{added}"
-    expect went_to_old
-      or current == "{new_tree}{first}{added}"
-      or current == "{new_tree}{added}{first}"
-    if replacement.keeps_old {
-      expect trees_in("old") == if went_to_old { "{old_tree}{first}" } else { old_tree }
-    }
-  })
-}
-
-test "however its store is replaced, a reader prints the trees of one store" with scenarios {
-  set_time_limit(120s)
-  replacement = each(Replacement.all)
-  with_machine(() => {
-    (outcome, added) = replace_during(replacement, "print") else return
-
-    // It may have looked in the old folder once that was empty.
-    missing = "famtree: \"s/pages\": no such file or folder\n"
-    if replacement is :remove and outcome == CommandResult { exit_code: 3, stderr: missing } {
-      return
-    }
-
-    expect outcome == CommandResult { stdout: outcome.stdout }
-    expect [old_tree, new_tree, "{new_tree}{added}"].has(outcome.stdout)
-  })
-}
-
-// Every command refuses the journal in s, and moving it aside brings back these trees.
-fn expect_stray_journal(trees: Str) {
-  before = (pages_of("s"), journal_of("s"))
-  for command in ["print", "check", "consensus", "add -", "change delete 9", "batch -"] {
-    expect run_command("s {command}") == CommandResult {
-      exit_code: 3,
-      stderr: "famtree: s/journal wasn't written for the pages beside it, so move it aside to use them\n",
-    }
-  }
-
-  expect (pages_of("s"), journal_of("s")) == before
-  remove_file("s/journal")
-  expect trees_in("s") == trees
-}
-
-test "a restored backup isn't overwritten by a leftover journal" with scenarios {
-  good = "(Samoan,Tongan)Good;\n"
-  added = each(polynesian, samples.repeat(120))
-  with_trees(good, () => {
-    backup = pages_of("s")
-    _ = output_of("add -", added)
-    leave_journal("add -", added)
-    write_file("s/pages", backup)
-    expect_stray_journal(good)
-  })
-}
-
-// Some of these undo each other, keep the file's size, or change nothing.
-table Step  | arguments: Str        | input: Str {
-  add_small | "add -"               | polynesian
-  add_large | "add -"               | new_tree
-  swap      | "change swap 1/A 1/B" | ""
-  rename    | "change rename 1/A A" | ""
-  empty     | "batch -"             | ""
-  regroup   | "batch -"             | "group 1/A G\nungroup 1/G\n"
-}
-
-type History = List<Step> where it.size <= 4
-
-// Makes a store, and returns its pages and its trees before each step and after the last.
-fn states_of(store: Str, history: History) -> List<(List<u8>, Text)> {
-  _ = output_of("init", store: store)
-  var states: List<(List<u8>, Text)> = [(pages_of(store), "")]
-  _ = output_of("add -", old_tree, store)
-  for step in history {
-    states.push((pages_of(store), trees_in(store)))
-    _ = output_of(step.arguments, step.input, store)
-  }
-
-  states.push((pages_of(store), trees_in(store)))
-  states
-}
-
-test "a journal is refused by the other states of its store, and by every other store" (
-  history: History,
-  last: Step,
-) with scenarios {
-  with_machine(() => {
-    (own, twins) = (states_of("s", history), states_of("twin", history))
-    just_before = pages_of("s")
-    leave_journal(last.arguments, last.input)
-    journal = journal_of("s") else panic("it was left")
-    _ = output_of("change swap 1/A 1/B")
-    later = (pages_of("s"), trees_in("s"))
-    for (pages, trees) in own.filter(((pages, _)) => pages != just_before) + twins + [later] {
-      write_file("s/pages", pages)
-      write_file("s/journal", journal)
-      expect_stray_journal(trees)
-    }
-  })
-}
-
-// What a copy that was cut short may leave in one of the disk's sectors.
-type Sector = old | new | torn | garbled
-
-test "a store's own journal is recovered, however far its copying got" (
-  history: History,
-  last: Step,
-  seed: u32,
-) with scenarios {
-  with_machine(() => {
-    _ = states_of("s", history)
-    before = pages_of("s")
-    leave_journal(last.arguments, last.input)
-    journal = journal_of("s") else panic("it was left")
-    trees = trees_in("s")
-    _ = output_of("batch -")
-    after = pages_of("s")
-
-    var rng = random.new(seed), pages = copy after
-    for at in 0..before.size by 512 {
-      if before[at..at + 512] == after[at..at + 512] { continue }
-      (sector, tear) = (Sector.all[rng.below(Sector.all.size)], at + rng.below(128))
-      for index in at..at + 512 {
-        pages[index] = match sector {
-          :old => before[index]
-          :new => after[index]
-          :torn => if index < tear { after[index] } else { before[index] }
-          :garbled => u8(rng.below(256))
-        }
-      }
-    }
-
-    pages.truncate(before.size + rng.below(after.size - before.size + 1))
-    write_file("s/pages", pages)
-    write_file("s/journal", journal)
-    expect trees_in("s") == trees
-    _ = output_of("batch -")
-    expect pages_of("s") == after and journal_of("s") is none
-  })
-}
-
-test "a backup that's copied over a running change's pages is left as it is" with scenarios {
-  with_trees(old_tree, () => {
-    backup = pages_of("s")
-    _ = output_of("change swap 1/A 1/B")
-    (outcome, was_copied) = pause_at_each_operation("add -", "First;", () => {
-      // Nothing but a lock could stop a copy out of the journal that's under way.
-      if journal_of("s") is not none { return false }
-      main_host().run_function(() => {
-        io.open_to_write("s/pages").write_at(0, backup) catch e { panic("{e}") }
-      })
-
-      true
-    }) else return
-
-    if not was_copied { return }
-    remove_file("s/journal")
-    expect trees_in("s") == old_tree
-      or (outcome.exit_code == 0 and trees_in("s") == "{old_tree}First;\n")
-  })
 }
