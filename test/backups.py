@@ -6,8 +6,9 @@ import pathlib
 import re
 import resource
 import signal
-import subprocess
 import threading
+
+from harness import famtree, finish, new_store, shell, start, trees_in
 
 README = (pathlib.Path(__file__).resolve().parent.parent / "README.md").read_text()
 SECTION = README.partition("\n## Backing up and restoring\n")[2].partition("\n## ")[0]
@@ -17,21 +18,6 @@ TREES = [f"({','.join(str(number) for number in range(1, 1201))})Tree{n};\n" for
 STATES = ["".join(TREES), "".join([TREES[-1], *TREES[1:-1], TREES[0]])]
 
 
-def run(line, text="", **options):
-    return subprocess.run(line, shell=True, input=text, text=True, capture_output=True, **options)
-
-
-def shell(line, text="", **options):
-    done = run(line, text, **options)
-    assert done.returncode == 0, (line, done.stderr)
-    return done.stdout
-
-
-def trees_in(store):
-    shell(f"famtree {store} check")
-    return shell(f"famtree {store} print")
-
-
 @contextlib.contextmanager
 def swaps_running():
     """Swaps the first tree with the last, over and over."""
@@ -39,7 +25,7 @@ def swaps_running():
 
     def swap():
         while not is_over.is_set():
-            run(f"famtree live change swap 1 {len(TREES)}")
+            start(f"live change swap 1 {len(TREES)}").communicate()
 
     swapper = threading.Thread(target=swap)
     swapper.start()
@@ -57,17 +43,19 @@ def limit_file_size():
 
 
 def leave_journal():
-    shell("famtree live batch -")  # This copies in any journal that's already waiting.
-    shell("famtree live add -", "Rotuman;", preexec_fn=limit_file_size)
+    famtree("live batch -")  # This copies in any journal that's already waiting.
+    finish(start("live add -", preexec_fn=limit_file_size), "Rotuman;")
     assert os.path.exists("live/journal")
 
 
+# README.md's commands find the program by its name.
 os.mkdir("bin")
 os.symlink(os.environ["PROGRAM"], "bin/famtree")
 os.environ["PATH"] = f"{os.path.abspath('bin')}:{os.environ['PATH']}"
 
 # The store starts out behind a link, which a careless copy would copy in place of it.
-shell("famtree first init && famtree first add - && ln -s first live", STATES[0])
+new_store("first", STATES[0])
+shell("ln -s first live")
 for _ in range(5):
     with swaps_running():
         shell(BACK_UP)
@@ -86,6 +74,8 @@ assert saved.endswith("Rotuman;\n") and trees_in("live") == trees_in("backup") =
 assert trees_in("old") == f"{saved}Rotuman;\n"
 
 # Neither overwrites what an earlier one kept.
-shell("famtree live change delete 1")
-assert run(BACK_UP).returncode != 0 and trees_in("backup") == saved
-assert run(RESTORE).returncode != 0 and trees_in("old") == f"{saved}Rotuman;\n"
+famtree("live change delete 1")
+shell(BACK_UP, succeeds=False)
+assert trees_in("backup") == saved
+shell(RESTORE, succeeds=False)
+assert trees_in("old") == f"{saved}Rotuman;\n"

@@ -1,45 +1,37 @@
 #!/usr/bin/env python3
 """Runs the built program on many thousands of trees, and on one tree of 50 million nodes."""
-import os
 import random
-import subprocess
+
+from harness import count_reads, famtree, new_store, random_tree
+
+# A node's parentheses take two bits, and the rest is for the pages' headers and the branch pages.
+MAX_BITS_WHEN_FULL = 2.05
+
+# Scattered edits can leave each page only four fifths full, which makes those two bits 2.5.
+MAX_BITS_WHEN_SCATTERED = 2.55
 
 rng = random.Random(1)
 
 
-def famtree(command, text=""):
-    """Returns what the command prints, and how many pages it read."""
-    words = [os.environ["PROGRAM"], "--count-reads", *command.split()]
-    done = subprocess.run(words, input=text, text=True, capture_output=True)
-    assert done.returncode == 0, done.stderr
-    return done.stdout, int(done.stderr.removeprefix("pages read: ") or 0)
-
-
-def new_store(store, text):
-    famtree(f"{store} init")
-    famtree(f"{store} add -", text)
-    assert famtree(f"{store} print")[0] == text
-    assert bits_per_node(store) < 2.05
-
-
 def bits_per_node(store):
-    return float(famtree(f"{store} check")[0].split()[-1])
+    return float(famtree(f"{store} check").split()[-1])
 
 
-def random_tree(names):
-    branches = rng.sample(names, len(names))
-    while len(branches) > 1:
-        last = branches.pop()
-        other = rng.randrange(len(branches))
-        branches[other] = f"({branches[other]},{last})"
-    return branches[0]
+def expect_stored(store, text, max_bits):
+    assert famtree(f"{store} print") == text
+    assert bits_per_node(store) < max_bits
+
+
+def new_checked_store(store, text):
+    new_store(store, text)
+    expect_stored(store, text, MAX_BITS_WHEN_FULL)
 
 
 def shuffle_many_trees():
     languages = [f"Language{number}" for number in range(200)]
-    shapes = [random_tree(languages) for _ in range(100)]
+    shapes = [random_tree(rng, languages) for _ in range(100)]
     trees = [f"{rng.choice(shapes)}Candidate{number};\n" for number in range(20_000)]
-    new_store("many", "".join(trees))
+    new_checked_store("many", "".join(trees))
 
     script = ""
     for _ in range(5000):
@@ -48,21 +40,21 @@ def shuffle_many_trees():
         script += f"move {source + 1} before {target + 1}\n"
     famtree("many batch -", script)
 
-    assert famtree("many print")[0] == "".join(trees)
-    assert famtree("many find Language7")[0].count("\n") == len(trees)
-    assert bits_per_node("many") < 2.55
+    assert famtree("many print") == "".join(trees)
+    assert famtree("many find Language7").count("\n") == len(trees)
+    assert bits_per_node("many") < MAX_BITS_WHEN_SCATTERED
 
 
 def swap_among_many_trees():
     """Swaps whole trees, and the branches that are their roots' only children."""
-    shapes = [random_tree([""] * 100) for _ in range(100)]
+    shapes = [random_tree(rng, [""] * 100) for _ in range(100)]
     branches = [f"{rng.choice(shapes)}Branch{number}" for number in range(20_000)]
     roots = [f"Root{number}" for number in range(len(branches))]
 
     def text():
         return "".join(f"({branch}){root};\n" for branch, root in zip(branches, roots))
 
-    new_store("swapped", text())
+    new_checked_store("swapped", text())
     script = ""
     for _ in range(5000):
         a, b = rng.sample(range(len(roots)), 2)
@@ -74,15 +66,14 @@ def swap_among_many_trees():
             script += f"swap {a + 1} {b + 1}\n"
     famtree("swapped batch -", script)
 
-    assert famtree("swapped print")[0] == text()
-    assert bits_per_node("swapped") < 2.55
+    expect_stored("swapped", text(), MAX_BITS_WHEN_SCATTERED)
 
 
 def thin_out_and_regroup():
     """Scatters each kind of edit over every page, and measures the shape after each."""
-    shapes = [random_tree([""] * 100) for _ in range(100)]
+    shapes = [random_tree(rng, [""] * 100) for _ in range(100)]
     trees = [f"({rng.choice(shapes)})Candidate{number}" for number in range(20_000)]
-    new_store("thinned", "".join(f"{tree};\n" for tree in trees))
+    new_checked_store("thinned", "".join(f"{tree};\n" for tree in trees))
 
     def edit_trees(command, indexes, edited):
         # Going backward, a deletion renumbers none of the trees that are still to come.
@@ -90,8 +81,7 @@ def thin_out_and_regroup():
         famtree("thinned batch -", "".join(f"{command} {index + 1}\n" for index in indexes))
         for index in indexes:
             trees[index:index + 1] = edited(trees[index])
-        assert famtree("thinned print")[0] == "".join(f"{tree};\n" for tree in trees)
-        assert bits_per_node("thinned") < 2.55
+        expect_stored("thinned", "".join(f"{tree};\n" for tree in trees), MAX_BITS_WHEN_SCATTERED)
 
     def some_trees(count):
         return rng.sample(range(len(trees)), count)
@@ -103,17 +93,16 @@ def thin_out_and_regroup():
 
 
 def regraft_a_huge_tree():
-    half = "(" + ",".join([random_tree([""] * 50_000)] * 250) + ")"
+    half = "(" + ",".join([random_tree(rng, [""] * 50_000)] * 250) + ")"
     size = 250 * 99_999 + 1
-    new_store("huge", f"({half}West,{half}East)Oceanic;\n")
+    new_checked_store("huge", f"({half}West,{half}East)Oceanic;\n")
 
-    answer, reads = famtree(f"huge ancestor 1:1000 1:{size + size // 2}")
+    answer, reads = count_reads(f"huge ancestor 1:1000 1:{size + size // 2}")
     assert "name: Oceanic" in answer and reads <= 12
 
-    _, reads = famtree(f"huge change move 1:{size} under 1:{2 * size}")
+    _, reads = count_reads(f"huge change move 1:{size} under 1:{2 * size}")
     assert reads <= 40
-    assert famtree("huge print")[0] == f"({half[:-1]},{half}West)East)Oceanic;\n"
-    assert bits_per_node("huge") < 2.05
+    expect_stored("huge", f"({half[:-1]},{half}West)East)Oceanic;\n", MAX_BITS_WHEN_FULL)
 
 
 def stored_pages(store):
@@ -125,19 +114,19 @@ def swap_huge_branches():
     """Both the shape and the names of each branch fill over a thousand pages."""
     def branch(name, copies):
         leaves = [f"{name}{number}" if number % 10 == 0 else "" for number in range(50_000)]
-        twig = random_tree(leaves)
+        twig = random_tree(rng, leaves)
         return f"({','.join([twig] * copies)}){name}", copies * 99_999 + 1
 
     (west, west_size), (east, east_size) = branch("West", 200), branch("East", 300)
-    new_store("traded", f"(a,{west},b,{east},c)Oceanic;\nFijian;\n")
+    new_checked_store("traded", f"(a,{west},b,{east},c)Oceanic;\nFijian;\n")
 
     def swap(nodes, new_addresses, new_text):
         before = stored_pages("traded")
-        answer, reads = famtree(f"traded change swap {nodes}")
+        answer, reads = count_reads(f"traded change swap {nodes}")
         writes = len(stored_pages("traded") - before)
         assert answer == f"swapped to {new_addresses}\n"
         assert reads <= 50 and writes <= 50
-        assert famtree("traded print")[0] == new_text
+        assert famtree("traded print") == new_text
 
     last = west_size + east_size + 2
     swap(
@@ -150,7 +139,7 @@ def swap_huge_branches():
         f"1:2 and 2:{east_size}",
         f"(a,Fijian,b,{west},c)Oceanic;\n{east};\n",
     )
-    assert bits_per_node("traded") < 2.05
+    assert bits_per_node("traded") < MAX_BITS_WHEN_FULL
 
 
 shuffle_many_trees()

@@ -2,57 +2,29 @@
 """Replaces stores under the built program, as it waits for them and as it changes them."""
 import os
 import signal
-import subprocess
 import tempfile
 import time
+
+from harness import famtree, finish, new_store, shell, start, trees_in
 
 OLD = "(A,B)Old;\n"
 NEW = "(Samoan,Tongan)New;\n"
 BIG = f"({','.join(str(number) for number in range(1, 1201))});\n" * 4000
-BIG_FILE = os.path.abspath("big.nwk")
+TOP = os.getcwd()
+BIG_FILE = "../big.nwk"  # Each case runs in a folder below TOP.
 
 
-def start(*arguments):
-    pipes = dict.fromkeys(["stdin", "stdout", "stderr"], subprocess.PIPE)
-    return subprocess.Popen([os.environ["PROGRAM"], *arguments], text=True, **pipes)
-
-
-def finish(command, text="", exit_code=0):
-    """Returns what it printed, or else its complaint."""
-    output, complaint = command.communicate(text, timeout=120)
-    assert command.returncode == exit_code, (command.args, command.returncode, complaint)
-    return complaint if exit_code else output
-
-
-def famtree(*arguments, text="", exit_code=0):
-    return finish(start(*arguments), text, exit_code)
-
-
-def shell(line):
-    subprocess.run(line, shell=True, check=True)
-
-
-def new_store(store, text):
-    famtree(store, "init")
-    famtree(store, "add", "-", text=text)
-
-
-def trees_in(store):
-    famtree(store, "check")
-    return famtree(store, "print")
-
-
-def run_until(command, *paths):
+def run_until(process, *paths):
     """Returns as soon as one of these files exists, or the command has ended."""
-    while command.poll() is None and not any(map(os.path.exists, paths)):
+    while process.poll() is None and not any(map(os.path.exists, paths)):
         pass
 
 
-def start_waiting(store, *arguments):
+def start_waiting(store, command):
     """Starts a change behind a slow reader, and returns both."""
-    reader = start(store, "print")
+    reader = start(f"{store} print")
     reader.stdout.read(1)
-    change = start(store, *arguments)
+    change = start(f"{store} {command}")
     time.sleep(1)
     return reader, change
 
@@ -60,7 +32,7 @@ def start_waiting(store, *arguments):
 def replace_under_a_waiting_change(replacement):
     new_store("s", OLD + BIG)
     new_store("new", NEW)
-    reader, swap = start_waiting("s", "change", "swap", "1/A", "1/B")
+    reader, swap = start_waiting("s", "change swap 1/A 1/B")
     shell(replacement)
     finish(reader)
     swap.communicate()
@@ -71,11 +43,11 @@ def repoint_a_link_under_a_waiting_add():
     new_store("v1", BIG)
     new_store("v2", NEW)
     shell("ln -s v1 live")
-    reader, add = start_waiting("live", "add", BIG_FILE)
+    reader, add = start_waiting("live", f"add {BIG_FILE}")
     shell("ln -sfn v2 live")
     finish(reader)
     run_until(add, "v1/journal", "v2/journal")
-    assert famtree("live", "change", "rename", "1", "Better") == "renamed 1:3\n"
+    assert famtree("live change rename 1 Better") == "renamed 1:3\n"
     finish(add)
 
     # On a slow machine, the add may have started only after the link was repointed.
@@ -85,12 +57,12 @@ def repoint_a_link_under_a_waiting_add():
 
 def rename_aside_under_a_running_add(kills):
     new_store("live", OLD)
-    first = start("live", "add", BIG_FILE)
+    first = start(f"live add {BIG_FILE}")
     run_until(first, "live/journal.draft")
     first.send_signal(signal.SIGSTOP)
     shell("mv live old")
-    famtree("live", "init")
-    second = start("live", "add", BIG_FILE)
+    famtree("live init")
+    second = start(f"live add {BIG_FILE}")
     run_until(second, "live/journal.draft")
     second.send_signal(signal.SIGSTOP)
 
@@ -100,18 +72,18 @@ def rename_aside_under_a_running_add(kills):
         first.kill()
     first.wait()
     second.send_signal(signal.SIGCONT)
-    assert finish(second) == "added trees 1 to 4000\n"
+    assert finish(second)[0] == "added trees 1 to 4000\n"
     assert first.returncode == 0 or kills
     assert trees_in("live") == BIG and trees_in("old") == OLD + BIG
 
 
 def in_new_folder(case, *arguments):
-    with tempfile.TemporaryDirectory(dir=os.path.dirname(BIG_FILE)) as folder:
+    with tempfile.TemporaryDirectory(dir=TOP) as folder:
         os.chdir(folder)
         case(*arguments)
 
 
-with open(BIG_FILE, "w") as file:
+with open("big.nwk", "w") as file:
     file.write(BIG)
 
 in_new_folder(replace_under_a_waiting_change, "rm -r s; mv new s")
