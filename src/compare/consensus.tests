@@ -1,13 +1,14 @@
 import random
 import system { FakeDisk }
-import ../forest/model { Model }
-import ./plain { sample_languages, stored }
+import ../forest/model { Model, empty_model }
+import ../forest/stores { open_new_store }
+import ./plain { sample_languages }
 import ./support
 
 with Fs, Disk, FileInfo, FileControl = FakeDisk.new()
 
 fn random_trees(edit rng: random.Rng) -> Model {
-  var model = plain.empty_model()
+  var model = empty_model()
   names = sample_languages[..1 + rng.below(sample_languages.size)]
   (themes, swaps) = (1 + rng.below(3), 1 + rng.below(4))
   first_theme = rng.below(1000)
@@ -20,7 +21,7 @@ fn random_trees(edit rng: random.Rng) -> Model {
 }
 
 fn consensus_of(model: Model, min_percent: MinPercent?, folder: Path = "store") -> Text {
-  var trees = stored(model.text(), folder)
+  var trees = open_new_store(model.text(), folder)
   text(edit trees, Selection { first: 1, last: trees.tree_count() }, min_percent)
 }
 

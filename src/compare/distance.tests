@@ -1,7 +1,8 @@
 import random
 import system { FakeDisk }
-import ../forest/model { Model }
-import ./plain { sample_languages, stored }
+import ../forest/model { Model, empty_model }
+import ../forest/stores { open_new_store }
+import ./plain { sample_languages }
 import ./selection { select }
 
 with Fs, Disk, FileInfo, FileControl = FakeDisk.new()
@@ -13,13 +14,13 @@ fn plain_only_in(model: Model, tree: Int, other: Int) -> List<Address> {
 }
 
 test "distance agrees with comparing whole sets of names" (seed: u32) {
-  var rng = random.new(seed), model = plain.empty_model()
+  var rng = random.new(seed), model = empty_model()
   names = sample_languages[..1 + rng.below(sample_languages.size)]
   for _ in 0..4 {
     plain.add_tree(edit model, edit rng, names, theme: u32(rng.below(2)), swaps: rng.below(4))
   }
 
-  var trees = stored(model.text())
+  var trees = open_new_store(model.text())
   for a in 1..=4 {
     for b in 1..=4 {
       first = select(a, a, 4).first_candidate(edit trees)

@@ -1,9 +1,7 @@
 // Comparisons as README.md and NOTES.md word them, on linked nodes and whole sets of names. They
 // share no code with the real ones.
 import random
-import ../forest/forest { Forest }
 import ../forest/model { Model, ModelNode }
-import ../pages/pager
 
 // Their order by bytes isn't their order here, or in a dictionary.
 pub const sample_languages: List<Text> = [
@@ -42,16 +40,6 @@ fn grow(edit model: Model, edit rng: random.Rng, edit cuts: random.Rng, leaves: 
     grow(edit model, edit rng, edit cuts, part, child)
     if not model.nodes[child].children.is_empty() and rng.below(6) == 0 { model.ungroup(child) }
   }
-}
-
-pub fn empty_model() -> Model { Model { nodes: [ModelNode { name: "", parent: 0 }] } }
-
-// Makes a store of small pages, and opens it.
-pub fn stored(text: Str, folder: Path = "store") -> Forest {
-  forest.create(folder, pager.min_page_size)
-  var chunks = text.bytes.chunks(1000)
-  forest.change(folder, (edit trees) => trees.import_text(false, () => chunks.next()?.list()))
-  forest.open(folder)
 }
 
 // The names on the leaves at or below a node, sorted.

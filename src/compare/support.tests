@@ -1,18 +1,20 @@
 import random
 import system { FakeDisk }
-import ./plain { sample_languages, stored }
+import ../forest/model { empty_model }
+import ../forest/stores { open_new_store }
+import ./plain { sample_languages }
 
 with Fs, Disk, FileInfo, FileControl = FakeDisk.new()
 
 test "support agrees with looking through every tree's subgroups" (seed: u32) {
-  var rng = random.new(seed), model = plain.empty_model()
+  var rng = random.new(seed), model = empty_model()
   count = 1 + rng.below(8)
   for _ in 0..count {
     names = sample_languages[..5].filter(_ => rng.below(5) > 0)
     plain.add_tree(edit model, edit rng, names, theme: seed, swaps: rng.below(3))
   }
 
-  var trees = stored(model.text())
+  var trees = open_new_store(model.text())
   numbers = List.filled_by(count, at => at + 1)
   for members in 1..32 {
     wanted = [0, 1, 2, 3, 4].filter(at => (members >> at) % 2 == 1).map(at => sample_languages[at])

@@ -2,21 +2,12 @@ import random
 import system { FakeDisk }
 import ../pages/failures { StrayJournal, Unconfirmed }
 import ./model { Model, random_model }
+import ./stores { add_trees, new_store, open_new_store }
 
 with Fs, Disk, FileInfo, FileControl = FakeDisk.new()
 
 // With the smallest pages, a shape of this many nodes has three levels.
 const tall = 9000
-
-fn new_store(text: Str) {
-  create("store", pager.min_page_size)
-  add_trees(text)
-}
-
-fn add_trees(text: Str) {
-  var chunks = text.bytes.chunks(1000)
-  change("store", (edit forest) => forest.import_text(false, () => chunks.next()?.list()))
-}
 
 fn stored_text() -> Text {
   var forest = open("store"), text = List<u8>()
@@ -70,8 +61,7 @@ test "a commit that fills the disk gives the space back" {
 
 test "a tree may be far deeper than any stack" {
   text = "(".repeat(100_000) + "Rapanui" + ")".repeat(100_000) + ";\n"
-  new_store(text)
-  var forest = open("store")
+  var forest = open_new_store(text)
   expect forest.text_of(try forest.tree(1)) == text
 }
 
@@ -84,8 +74,7 @@ fn Forest.node_for(edit self, plain: Model, id: Int) -> Node {
 test "searches agree with following parent links" (seed: u32) {
   var rng = random.new(seed)
   plain = random_model(edit rng, tall)
-  new_store(plain.text())
-  var forest = open("store")
+  var forest = open_new_store(plain.text())
   expect forest.shape?.height == 2
   for _ in 0..20 {
     (a, b) = (try plain.random_node(edit rng), try plain.random_node(edit rng))
@@ -133,8 +122,7 @@ test "a search by name lists just the nodes that have it" (seed: u32) {
 }
 
 test "a search across a hundred leaves reads only the pages at its two ends" {
-  new_store("(a,({",".repeat(100_000)}),b);")
-  var forest = open("store")
+  var forest = open_new_store("(a,({",".repeat(100_000)}),b);")
   root = try forest.tree(1)
   a = try forest.numbered(root, 1)
   b = try forest.numbered(root, root.size() - 1)
@@ -341,20 +329,29 @@ test "pages stay full as deletes or ungroups thin a forest out, and as groups cr
   expect checked_usage() succeeds
 }
 
-// Moves the first tree's first half, which spans many pages, into the second tree.
-fn move_large_branch() {
-  change("store", (edit forest) => {
-    (first, second) = (forest.tree(1) else return, forest.tree(2) else return)
-    branch = forest.numbered(first, first.size() / 2) else return
-    _ = forest.move(branch, :under, second)
-  })
-}
-
 const leaves =
   List.filled_by(1500, index => if index % 10 == 0 { "n{index}" } else { "" }).join(",")
 
-const before_move = "(({leaves})a,({leaves})b)c;\n({leaves})d;\n"
+const wide_trees = "(({leaves})a,({leaves})b)c;\n({leaves})d;\n"
 const after_move = "(({leaves})b)c;\n({leaves},({leaves})a)d;\n"
+const after_swap = "(({leaves})d,({leaves})b)c;\n({leaves})a;\n"
+
+// Gives `rearrange` the nodes a and d of `wide_trees`, each of which spans many pages.
+fn change_wide_trees<E>(rearrange: fn(edit Forest, Node, Node) fails E) {
+  change("store", (edit forest) => {
+    (first, second) = (forest.tree(1) else return, forest.tree(2) else return)
+    branch = forest.numbered(first, first.size() / 2) else return
+    rearrange(edit forest, branch, second)
+  })
+}
+
+fn move_large_branch() {
+  change_wide_trees((edit forest, a, d) => _ = forest.move(a, :under, d))
+}
+
+fn swap_large_branches() {
+  change_wide_trees((edit forest, a, d) => _ = forest.swap(a, d))
+}
 
 // Cuts the power or fails a write at each step of `work` in turn, and then restarts. `work` has to
 // be over by `last_step`.
@@ -390,31 +387,20 @@ fn expect_old_or_new(
 }
 
 test "a power cut or a failed write at any step of a move leaves the old forest or the new" {
-  new_store(before_move)
-  expect_old_or_new(before_move, after_move, 50, move_large_branch)
+  new_store(wide_trees)
+  expect_old_or_new(wide_trees, after_move, 50, move_large_branch)
 }
-
-// Swaps the first tree's first half with the whole second tree.
-fn swap_large_branches() {
-  change("store", (edit forest) => {
-    (first, second) = (forest.tree(1) else return, forest.tree(2) else return)
-    branch = forest.numbered(first, first.size() / 2) else return
-    _ = forest.swap(branch, second)
-  })
-}
-
-const after_swap = "(({leaves})d,({leaves})b)c;\n({leaves})a;\n"
 
 test "a power cut or a failed write at any step of a swap leaves the old forest or the new" {
-  new_store(before_move)
-  expect_old_or_new(before_move, after_swap, 50, swap_large_branches)
+  new_store(wide_trees)
+  expect_old_or_new(wide_trees, after_swap, 50, swap_large_branches)
 }
 
 const long_tree = "{"x".repeat(2000)};\n"
 
 // Leaves a free list of two pages, the first of which has fewer pages than `long_tree` needs.
 fn new_store_with_free_pages() {
-  new_store("{before_move}{"y".repeat(16_000)};")
+  new_store("{wide_trees}{"y".repeat(16_000)};")
   change("store", (edit forest) => if forest.tree(3) is some(root) { forest.delete(root) })
 }
 
@@ -429,7 +415,7 @@ test "a change uses up one page of the stored free list, and goes on to the next
 
 test "a power cut or a failed write in a change that reuses free pages loses no tree or page" {
   new_store_with_free_pages()
-  expect_old_or_new(before_move, before_move + long_tree, 50, () => add_trees(long_tree))
+  expect_old_or_new(wide_trees, wide_trees + long_tree, 50, () => add_trees(long_tree))
 }
 
 test "a second power cut, in recovery or in the change after it, keeps what survived the first" {

@@ -6,9 +6,11 @@ pub data ModelNode { name: Text, parent: Int, children: List<Int> = [] }
 // Node 0 isn't a real one. Its children are the trees' roots.
 pub data Model { nodes: List<ModelNode> }
 
+pub fn empty_model() -> Model { Model { nodes: [ModelNode { name: "", parent: 0 }] } }
+
 // Most nodes hang from a recent one, so that trees get deep. A few names are longer than a page.
 pub fn random_model(edit rng: random.Rng, size: Size) -> Model {
-  var model = Model { nodes: [ModelNode { name: "", parent: 0 }] }
+  var model = empty_model()
   reach = 1 + rng.below(30)
   for id in 1..=size {
     parent = match rng.below(400) {
