@@ -38,28 +38,6 @@ test "readers see a commit at once, and the next writer copies it in" {
   expect is_changed() and io.list_names("store") == ["pages"]
 }
 
-test "a power cut at any step leaves all of a change or none" {
-  create("store", page_of('a'))
-  Disk.garbles_torn_writes = true
-  Disk.power_loss_after = each(0..20)
-  var is_committed = false
-  {
-    var file = draft_change()
-    file.commit()
-    is_committed = true
-    file.checkpoint()
-  } catch failure {
-    expect failure is io.Error(_) | Unconfirmed(_)
-  }
-
-  Disk.restart(each(0..10))
-  survived = is_changed()
-  expect survived or not is_committed
-
-  _ = open_to_change("store")
-  expect is_changed() == survived
-}
-
 // Runs `work` with the power set to fail after that many steps, and returns whether it finished.
 fn finishes_within(
   steps: Size,
@@ -73,6 +51,24 @@ fn finishes_within(
   }
 
   true
+}
+
+test "a power cut at any step leaves all of a change or none" {
+  create("store", page_of('a'))
+  var is_committed = false
+  _ = finishes_within(each(0..20), () => {
+    var file = draft_change()
+    file.commit()
+    is_committed = true
+    file.checkpoint()
+  })
+
+  Disk.restart(each(0..10))
+  survived = is_changed()
+  expect survived or not is_committed
+
+  _ = open_to_change("store")
+  expect is_changed() == survived
 }
 
 test "power cuts at any two steps of recovery lose nothing" {
@@ -192,41 +188,47 @@ test "recovery changes no file if any byte of its journal is damaged" (
   expect io.read("store/pages") == pages and io.read("store/journal") == journal
 }
 
-data EarlierIndex { old_file_size: Size, page_size: u16, numbers: List<PageNumber> }
+// The two earlier formats are spelled out here, so that no change to the real one can alter them.
+// In the first, a journal's pages had no checksums.
+data IndexWithoutChecksums { old_file_size: Size, page_size: u16, numbers: List<PageNumber> }
 
-EarlierIndex is Bytes
+IndexWithoutChecksums is Bytes
 
-test "a journal from before pages had checksums is still recovered" {
-  create("store", page_of('a'))
-  index = bytes.encode(EarlierIndex { old_file_size: size, page_size: size, numbers: [0] })
-  trailer = concat([u64(index.size).le_bytes(), crc.crc32c(0, index).le_bytes()])
-  io.save("store/journal", concat([page_of('b'), index, trailer]))
-  _ = open_to_change("store")
-  expect io.read("store/pages") == page_of('b')
-}
-
-data UnmatchedIndex {
+// The second had those, but didn't say how the page file began.
+data IndexWithoutFirstPage {
   old_file_size: Size,
   page_size: u16,
   numbers: List<PageNumber>,
   checksums: List<u32>,
 }
 
-UnmatchedIndex is Bytes
+IndexWithoutFirstPage is Bytes
+
+fn save_old_journal(pages: [u8], index: [u8]) {
+  trailer = concat([u64(index.size).le_bytes(), crc.crc32c(0, index).le_bytes()])
+  io.save("store/journal", concat([pages, index, trailer]))
+}
+
+test "a journal from before pages had checksums is still recovered" {
+  create("store", page_of('a'))
+  index = IndexWithoutChecksums { old_file_size: size, page_size: size, numbers: [0] }
+  save_old_journal(page_of('b'), bytes.encode(index))
+  _ = open_to_change("store")
+  expect io.read("store/pages") == page_of('b')
+}
 
 test "a journal from before they named their pages is recovered if the file's size fits it" {
   (page_count, fits) = each((1, false), (2, true), (3, true), (4, true), (5, false))
   pages = page_of('a').repeat(page_count)
   create("store", pages)
-  index = bytes.encode(UnmatchedIndex {
+  index = IndexWithoutFirstPage {
     old_file_size: 2 * Int(size),
     page_size: size,
     numbers: [2, 3, 0],
     checksums: List.filled(3, crc.crc32c(0, page_of('b'))),
-  })
+  }
 
-  trailer = concat([u64(index.size).le_bytes(), crc.crc32c(0, index).le_bytes()])
-  io.save("store/journal", concat([page_of('b').repeat(3), index, trailer]))
+  save_old_journal(page_of('b').repeat(3), bytes.encode(index))
   _ = open_to_change("store") catch _ {
     expect not fits and io.read("store/pages") == pages
     return
