@@ -6,11 +6,11 @@ fn reprint(text: [u8], drops_lengths: Bool = false) -> Text {
   var parser = Parser(drops_lengths)
   for byte in text { parser.feed([byte]) }
   parser.finish()
-  (shape, labels) = parser.drain()
-  expect shape.total().is_balanced() and shape.total().closes == labels.total().names
+  (shape, names) = parser.drain()
+  expect shape.total().is_balanced() and shape.total().closes == names.total().names
 
   var printer = Printer(), unpacker = Unpacker()
-  unpacker.refill(labels)
+  unpacker.refill(names)
   for at in 0..shape.size {
     if shape.at(at) is :open {
       printer.open_node()

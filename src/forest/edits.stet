@@ -3,6 +3,7 @@
 // Each edit claims exactly what the forest holds afterward, names and all, and that it's intact.
 part of forest
 
+// Makes any edit: it takes the forest apart, lets `rearrange` cut and insert, and joins it again.
 fn Forest.splice<E>(edit self, rearrange: fn(edit Stretch, edit Pager) fails E) {
   var whole = stretch.take_apart(edit @pages, @shape, @names)
   rearrange(edit whole, edit @pages)
@@ -13,7 +14,9 @@ fn Forest.splice<E>(edit self, rearrange: fn(edit Stretch, edit Pager) fails E) 
 fn Forest.relocate(edit self, node: Node, at: Size) -> Node {
   spec before = (old self).tokens()
   claim if succeeds and @pages.is_faithful and (old self).has(node) {
-    at + node.end - node.start <= before.size and @holds(spliced(before, node, at)) and @has(result)
+    at + node.end - node.start <= before.size
+      and @holds(relocated(before, node, at))
+      and @has(result)
   }
 
   claim if succeeds {
@@ -27,9 +30,9 @@ fn Forest.relocate(edit self, node: Node, at: Size) -> Node {
 
   moved = Node { start: at, end: at + node.end - node.start }
   proof if @pages.is_faithful and (old self).has(node) {
-    prove @parens() == spliced((old self).parens(), node, at)
+    prove @parens() == relocated((old self).parens(), node, at)
     nodes.moves_keep_balance((old self).parens(), node, at, moved)
-    nodes.splices_lose_nothing(before, node, at)
+    nodes.moves_lose_nothing(before, node, at)
   }
 
   moved

@@ -13,7 +13,7 @@ import ../rope/contents { Run }
 import ../rope/pieces
 import ../rope/rope { Link }
 import ../shape/answers
-import ../shape/nodes { Node, Placement, exchanged, spliced, unwrapped, wrapped }
+import ../shape/nodes { Node, Placement, exchanged, relocated, unwrapped, wrapped }
 import ../shape/parens { Parens }
 import ../shape/summary { Goal, Paren, Search, Summary, balances, depth, is_unmet_before, visits }
 import ../tokens { Token, pair_up }

@@ -1,7 +1,7 @@
 // Part of a forest that's being edited: some parentheses, and the names of the nodes that close
-// among them. Every edit goes through here, where the two can only be cut and joined together.
-// That's what keeps each name with its node.
-import ../names { Name, Names }
+// among them. Here the two can only be cut and joined together, which keeps each name with its
+// node. All of edits.stet goes through here. An import doesn't, since it only adds to their ends.
+import ../names { Name, Names, names_have_no_marks }
 import ../pages/pager { Pager }
 import ../rope/pieces { Pieces }
 import ../rope/rope { Link, symbols_in }
@@ -9,43 +9,43 @@ import ../shape/parens { Parens }
 import ../shape/summary { Paren }
 import ../tokens { Token, pair_up, paired, pairs_join }
 
-pub unique type Stretch { shape: Pieces<Parens>, labels: Pieces<Names> }
+pub unique type Stretch { shape: Pieces<Parens>, names: Pieces<Names> }
 
 pub spec fn Stretch.tokens(self) -> [Token] {
   opaque
 
-  paired(@shape.symbols(), @labels.symbols())
+  paired(@shape.symbols(), @names.symbols())
 }
 
 // Its summaries are true, and it has one name for each closing parenthesis.
 pub spec fn Stretch.is_true(self) -> Bool {
   opaque
 
-  @shape.is_true() and @labels.is_true() and pair_up(@shape.symbols(), @labels.symbols())
+  @shape.is_true() and @names.is_true() and pair_up(@shape.symbols(), @names.symbols())
 }
 
 pub spec fn Stretch.holds(self, expected: [Token]) -> Bool { @is_true() and @tokens() == expected }
 
 // The same two things, of a stored shape and its names.
-pub spec fn stored_tokens(shape: Link<Parens>?, labels: Link<Names>?) -> [Token] {
-  paired(symbols_in(shape), symbols_in(labels))
+pub spec fn stored_tokens(shape: Link<Parens>?, names: Link<Names>?) -> [Token] {
+  paired(symbols_in(shape), symbols_in(names))
 }
 
-pub spec fn are_true(shape: Link<Parens>?, labels: Link<Names>?) -> Bool {
+pub spec fn are_true(shape: Link<Parens>?, names: Link<Names>?) -> Bool {
   rope.holds(shape, symbols_in(shape))
-    and rope.holds(labels, symbols_in(labels))
-    and pair_up(symbols_in(shape), symbols_in(labels))
+    and rope.holds(names, symbols_in(names))
+    and pair_up(symbols_in(shape), symbols_in(names))
 }
 
-pub fn take_apart(edit pages: Pager, shape: Link<Parens>?, labels: Link<Names>?) -> Stretch {
+pub fn take_apart(edit pages: Pager, shape: Link<Parens>?, names: Link<Names>?) -> Stretch {
   claim pages.follows(old pages)
-  claim if succeeds and pages.is_faithful and are_true(shape, labels) {
-    result.holds(stored_tokens(shape, labels))
+  claim if succeeds and pages.is_faithful and are_true(shape, names) {
+    result.holds(stored_tokens(shape, names))
   }
 
   Stretch {
     shape: pieces.take_apart(edit pages, shape),
-    labels: pieces.take_apart(edit pages, labels),
+    names: pieces.take_apart(edit pages, names),
   }
 }
 
@@ -58,18 +58,18 @@ pub fn opening() -> Stretch {
 pub fn closing(name: Name) -> Stretch {
   claim result.holds([Token.close(name.bytes)])
 
-  var labels = Names()
-  labels.push(name)
-  proof names.names_have_no_marks(name)
-  of_paren(:close, labels)
+  var names = Names()
+  names.push(name)
+  proof names_have_no_marks(name)
+  of_paren(:close, names)
 }
 
-fn of_paren(paren: Paren, take labels: Names) -> Stretch {
-  claim if pair_up([paren], labels.spelling()) { result.holds(paired([paren], labels.spelling())) }
+fn of_paren(paren: Paren, take names: Names) -> Stretch {
+  claim if pair_up([paren], names.spelling()) { result.holds(paired([paren], names.spelling())) }
 
   var shape = Parens()
   shape.push(paren)
-  Stretch { shape: pieces.of_run(shape), labels: pieces.of_run(labels) }
+  Stretch { shape: pieces.of_run(shape), names: pieces.of_run(names) }
 }
 
 fn Stretch.split_off(edit self, edit pages: Pager, at: Size) -> Stretch {
@@ -80,25 +80,25 @@ fn Stretch.split_off(edit self, edit pages: Pager, at: Size) -> Stretch {
   }
 
   shape = @shape.split_off(edit pages, at)
-  labels = @labels.split_off(edit pages, @shape.total().closes)
+  names = @names.split_off(edit pages, @shape.total().closes)
   proof if pages.is_faithful and (old self).is_true() {
     prove @shape.symbols().size == at
-    pairs_join(@shape.symbols(), @labels.symbols(), shape.symbols(), labels.symbols())
+    pairs_join(@shape.symbols(), @names.symbols(), shape.symbols(), names.symbols())
   }
 
-  Stretch { shape, labels }
+  Stretch { shape, names }
 }
 
 fn Stretch.append(edit self, take next: Stretch) {
   claim if (old self).is_true() and next.is_true() { @holds((old self).tokens() + next.tokens()) }
 
-  Stretch { shape, labels } = take next
+  Stretch { shape, names } = take next
   proof if @is_true() {
-    pairs_join(@shape.symbols(), @labels.symbols(), shape.symbols(), labels.symbols())
+    pairs_join(@shape.symbols(), @names.symbols(), shape.symbols(), names.symbols())
   }
 
   @shape.append(shape)
-  @labels.append(labels)
+  @names.append(names)
 }
 
 pub fn Stretch.cut_out(edit self, edit pages: Pager, start: Size, end: Size) -> Stretch {
@@ -123,9 +123,9 @@ pub fn Stretch.erase(edit self, edit pages: Pager, start: Size, end: Size) {
     start <= end <= before.size and @holds(before[..start] + before[end..])
   }
 
-  Stretch { shape, labels } = @cut_out(edit pages, start, end)
+  Stretch { shape, names } = @cut_out(edit pages, start, end)
   shape.discard(edit pages)
-  labels.discard(edit pages)
+  names.discard(edit pages)
 }
 
 pub fn Stretch.insert(edit self, edit pages: Pager, at: Size, take middle: Stretch) {
@@ -146,6 +146,6 @@ pub fn Stretch.join(take self, edit pages: Pager) -> (Link<Parens>?, Link<Names>
     are_true(result.0, result.1) and stored_tokens(result.0, result.1) == @tokens()
   }
 
-  Stretch { shape, labels } = take self
-  (shape.join(edit pages).finish(edit pages), labels.join(edit pages).finish(edit pages))
+  Stretch { shape, names } = take self
+  (shape.join(edit pages).finish(edit pages), names.join(edit pages).finish(edit pages))
 }

@@ -11,7 +11,7 @@ pub fn Forest.import_text<E>(edit self, drops_lengths: Bool, next_text: fn() -> 
   }
 
   var shape = pieces.take_apart(edit @pages, @shape).join(edit @pages)
-  var labels = pieces.take_apart(edit @pages, @names).join(edit @pages)
+  var names = pieces.take_apart(edit @pages, @names).join(edit @pages)
   var parser = newick.Parser(drops_lengths)
   spec var added_names = List<u8>()
   while next_text() is some(text) {
@@ -21,20 +21,20 @@ pub fn Forest.import_text<E>(edit self, drops_lengths: Bool, next_text: fn() -> 
     invariant if @pages.is_faithful and (old self).is_intact() {
       shape.is_true()
         and shape.symbols() == (old self).parens() + parser.drained
-        and labels.is_true()
-        and labels.symbols() == rope.symbols_in(old @names) + added_names
+        and names.is_true()
+        and names.symbols() == rope.symbols_in(old @names) + added_names
     }
 
     parser.feed(text)
-    (more_shape, more_labels) = parser.drain()
-    spec added_names = added_names + more_labels.spelling()
+    (more_shape, more_names) = parser.drain()
+    spec added_names = added_names + more_names.spelling()
     shape.add_run(edit @pages, more_shape)
-    labels.add_run(edit @pages, more_labels)
+    names.add_run(edit @pages, more_names)
   }
 
   parser.finish()
   @shape = shape.finish(edit @pages)
-  @names = labels.finish(edit @pages)
+  @names = names.finish(edit @pages)
   proof if @pages.is_faithful and (old self).is_intact() {
     tokens.pairs_join((old self).parens(), rope.symbols_in(old @names), parser.drained, added_names)
     nodes.graft_keeps_balance((old self).parens(), (old self).parens().size, parser.drained)
@@ -47,7 +47,7 @@ pub fn Forest.walk<E>(edit self, start: Size, end: Size, visit: fn(Paren, [u8]) 
   claim @is_same_as(old self)
 
   earlier = @summary_before(start)
-  var shape = rope.reader(@shape, start), labels = rope.reader(@names, earlier.closes)
+  var shape = rope.reader(@shape, start), names = rope.reader(@names, earlier.closes)
   var unpacker = Unpacker(), name = List<u8>(), left = end - start
   proof if @pages.is_faithful and is_intact {
     answers.length_dips(@parens(), 0, start, earlier)
@@ -60,9 +60,9 @@ pub fn Forest.walk<E>(edit self, start: Size, end: Size, visit: fn(Paren, [u8]) 
     invariant if @pages.is_faithful and is_intact {
       left >= 0
         and shape.is_true()
-        and labels.is_true()
+        and names.is_true()
         and (left == 0 or shape.rest() == @parens()[end - left..])
-        and @resumes_at(end - left, unpacker.rest() + labels.rest())
+        and @resumes_at(end - left, unpacker.rest() + names.rest())
     }
 
     run = shape.next_run(edit @pages) else fail Damaged { problem: "parentheses are missing" }
@@ -73,18 +73,16 @@ pub fn Forest.walk<E>(edit self, start: Size, end: Size, visit: fn(Paren, [u8]) 
 
       invariant @is_same_as(old self) and @pages.follows(opened)
       invariant if @pages.is_faithful and is_intact {
-        labels.is_true() and @resumes_at(position, unpacker.rest() + labels.rest())
+        names.is_true() and @resumes_at(position, unpacker.rest() + names.rest())
       }
 
       paren = run.at(at)
       name.clear()
-      if paren is :close {
-        read_name(edit @pages, edit labels, edit unpacker, edit name)
-      }
+      if paren is :close { read_name(edit @pages, edit names, edit unpacker, edit name) }
 
       proof if @pages.is_faithful and is_intact {
         prove paren == @parens()[position]
-        tokens.first_pair(@parens()[position..], name, unpacker.rest() + labels.rest())
+        tokens.first_pair(@parens()[position..], name, unpacker.rest() + names.rest())
       }
 
       stored: ProofOnly<Token?> =
@@ -118,23 +116,23 @@ inline fn visit_token<E>(
 
 inline fn read_name(
   edit pages: Pager,
-  edit labels: rope.Reader<Names>,
+  edit names: rope.Reader<Names>,
   edit unpacker: Unpacker,
   edit name: List<u8>,
 ) {
   proved require name.size == 0
-  spec before = (old unpacker).rest() + (old labels).rest()
+  spec before = (old unpacker).rest() + (old names).rest()
   claim pages.follows(old pages)
-  claim if succeeds and pages.is_faithful and (old labels).is_true() {
-    labels.is_true() and not name.has(0) and before == name + [0] + unpacker.rest() + labels.rest()
+  claim if succeeds and pages.is_faithful and (old names).is_true() {
+    names.is_true() and not name.has(0) and before == name + [0] + unpacker.rest() + names.rest()
   }
 
   while not unpacker.read_into(edit name) {
-    invariant if pages.is_faithful and (old labels).is_true() {
-      labels.is_true() and before == name + unpacker.rest() + labels.rest()
+    invariant if pages.is_faithful and (old names).is_true() {
+      names.is_true() and before == name + unpacker.rest() + names.rest()
     }
 
-    more = labels.next_run(edit pages) else fail Damaged { problem: "names are missing" }
+    more = names.next_run(edit pages) else fail Damaged { problem: "names are missing" }
     unpacker.refill(more)
   }
 }

@@ -73,29 +73,29 @@ pub proof fn only_cycles_are_refused(
     == (target.descends_from(node) or (target == node and placement is :under))
 }
 
-pub spec fn spliced<T: Exact>(forest: [T], node: Node, at: Int) -> [T] {
+pub spec fn relocated<T: Exact>(forest: [T], node: Node, at: Int) -> [T] {
   require node.start <= node.end <= forest.size, 0 <= at <= forest.size - (node.end - node.start)
 
   rest = forest[..node.start] + forest[node.end..]
   rest[..at] + forest[node.start..node.end] + rest[at..]
 }
 
-pub proof fn splices_lose_nothing<T: Exact>(forest: [T], node: Node, at: Int) {
+pub proof fn moves_lose_nothing<T: Exact>(forest: [T], node: Node, at: Int) {
   require node.start <= node.end <= forest.size, 0 <= at <= forest.size - (node.end - node.start)
-  claim is_permutation(spliced(forest, node, at), forest)
+  claim is_permutation(relocated(forest, node, at), forest)
 }
 
 // Wherever a node's run goes back in, the parentheses balance and the run is still a node.
 pub proof fn moves_keep_balance(forest: [Paren], node: Node, at: Int, moved: Node) {
   require balances(forest), node.is_in(forest), 0 <= at <= forest.size - (node.end - node.start)
   require moved.start == at, moved.end == at + node.end - node.start
-  claim balances(spliced(forest, node, at)) and moved.is_in(spliced(forest, node, at))
+  claim balances(relocated(forest, node, at)) and moved.is_in(relocated(forest, node, at))
 
   cut_keeps_balance(forest, node)
   rest = forest[..node.start] + forest[node.end..]
   graft_keeps_balance(rest, at, forest[node.start..node.end])
   prove every end in moved.start..=moved.end {
-    depth(spliced(forest, node, at)[..end])
+    depth(relocated(forest, node, at)[..end])
       == depth(rest[..at]) + depth(forest[..end - at + node.start]) - depth(forest[..node.start])
   }
 }
