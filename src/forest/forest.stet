@@ -1,6 +1,6 @@
 // The storage engine. A forest is two ropes in one file of pages: its shape, as parentheses, and
 // its names. The nth name belongs to the nth closing parenthesis.
-part audit, edits, search, text
+part audit, edits, search, text, walk
 
 import cursor
 import io
