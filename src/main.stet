@@ -8,7 +8,7 @@ import ./compare/consensus
 import ./compare/selection { select }
 import ./compare/share { MinPercent }
 import ./forest/forest { Forest }
-import ./newick { byte_order_mark }
+import ./input
 import ./pages/failures { Damaged, StrayJournal, Unconfirmed }
 import ./reports
 import ./typed_name { TypedName }
@@ -106,34 +106,11 @@ fn Store.report_reads(self, trees: Forest) {
   if @counts_reads { Log.line("pages read: {trees.pages_read()}") }
 }
 
-// The library's version takes a path, and leaves its file behind if the folder is renamed
-// meanwhile.
-fn create_unnamed(folder: io.Folder) -> io.File {
-  name = "tmp-{Random.below(Int.max_value())}"
-  file = folder.create_new(name, replacing: none, mode: 0o600)
-  folder.remove(name, durable: false)
-  file
-}
-
-// A pipe is read to its end before the store is locked, since whatever feeds it may be reading the
-// same store.
-fn open_whole(path: Path?, store: Path) -> io.Reader {
-  var input = io.reader_or_stdin(path)
-  if input.size() is not none { return input }
-
-  spool = create_unnamed(io.Folder.open_to_edit(store))
-  while input.next() is some(chunk) { spool.add(chunk) }
-  spool.into_reader()
-}
-
 fn add_trees(store: Store, path: Path?, options: AddOptions) {
-  var input = open_whole(path, store.folder)
-  _ = input.fill(byte_order_mark.size)
-  if input.buffered().starts_with(byte_order_mark) { input.skip(byte_order_mark.size) }
-
+  var chunks = input.open_chunks(path, store.folder)
   store.change((edit trees) => {
     had = trees.tree_count()
-    trees.import_text(options.drop_lengths, () => input.next())
+    trees.import_text(options.drop_lengths, () => chunks.next())
     match trees.tree_count() - had {
       0 => "added no trees"
       1 => "added tree {had + 1}"
@@ -143,8 +120,7 @@ fn add_trees(store: Store, path: Path?, options: AddOptions) {
 }
 
 fn run_batch(store: Store, path: Path?) {
-  contents = io.reader_or_stdin(path).read_all()
-  script = contents.strip_prefix(byte_order_mark) else contents
+  script = input.read_all(path)
   store.change((edit trees) => {
     count = changes.apply_lines(edit trees, script)
     "made {count.with_noun("change", "changes")}"
