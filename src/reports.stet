@@ -2,7 +2,7 @@
 import io
 import ./address { Address }
 import ./compare/distance { differences }
-import ./compare/selection { Selection, select }
+import ./compare/selection { Selection, read_candidate, tree_number }
 import ./compare/support { Support, measure }
 import ./forest/forest { Forest, Usage }
 import ./shape/nodes { Node }
@@ -54,8 +54,8 @@ pub fn support(edit trees: Forest, selected: Selection, languages: [Text], is_li
 }
 
 pub fn distance(edit trees: Forest, a: Int, b: Int) -> Text {
-  (first, second) = (select(a, a, trees.tree_count()), select(b, b, trees.tree_count()))
-  addresses = differences(first.first_candidate(edit trees), second.first_candidate(edit trees))
+  (first, second) = (tree_number(a, trees.tree_count()), tree_number(b, trees.tree_count()))
+  addresses = differences(read_candidate(edit trees, first), read_candidate(edit trees, second))
   "distance: {addresses.size}\n{listed(addresses)}"
 }
 

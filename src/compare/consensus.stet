@@ -5,13 +5,13 @@ import ./candidate { NoLanguages }
 import ./order { Order }
 import ./outline { Outline }
 import ./poll { Poll }
-import ./selection { Selection }
+import ./selection { Selection, read_candidate }
 import ./share { MinPercent, Share }
 import ./span { Span }
 
 // Returns a line of Newick. It reads the trees twice: to find the finalists, and to count them.
 pub fn text(edit trees: Forest, selected: Selection, min_percent: MinPercent?) -> Text {
-  first = selected.first_candidate(edit trees)
+  first = read_candidate(edit trees, selected.first)
   var poll = Poll(first.outline(first))
   if selected.rest() is some(others) {
     others.each_candidate(edit trees, tree => poll.vote(tree.outline(first)))

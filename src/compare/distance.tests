@@ -3,7 +3,7 @@ import system { FakeDisk }
 import ../forest/model { Model, empty_model }
 import ../forest/stores { open_new_store }
 import ./plain { sample_languages }
-import ./selection { select }
+import ./selection { read_candidate }
 
 with Fs, Disk, FileInfo, FileControl = FakeDisk.new()
 
@@ -23,8 +23,7 @@ test "distance agrees with comparing whole sets of names" (seed: u32) {
   var trees = open_new_store(model.text())
   for a in 1..=4 {
     for b in 1..=4 {
-      first = select(a, a, 4).first_candidate(edit trees)
-      second = select(b, b, 4).first_candidate(edit trees)
+      (first, second) = (read_candidate(edit trees, a), read_candidate(edit trees, b))
       expect differences(first, second) == plain_only_in(model, a, b) + plain_only_in(model, b, a)
     }
   }

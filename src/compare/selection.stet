@@ -23,6 +23,15 @@ BadSelection is Shown {
   }
 }
 
+// Refuses a number that's no tree's.
+pub fn tree_number(typed: Int, tree_count: Size) -> Size {
+  claim succeeds == (1 <= typed <= tree_count)
+  claim if succeeds { result == typed }
+
+  if not 1 <= typed <= tree_count { fail BadSelection.no_tree(typed) }
+  typed
+}
+
 pub fn select(from: Int?, to: Int?, tree_count: Size) -> Selection {
   spec start = from else 1
   spec end = to else tree_count
@@ -30,7 +39,7 @@ pub fn select(from: Int?, to: Int?, tree_count: Size) -> Selection {
   claim if succeeds { result.first == start and result.last == end }
 
   for bound in [from, to] {
-    if bound is some(number) and not 1 <= number <= tree_count { fail BadSelection.no_tree(number) }
+    if bound is some(number) { _ = tree_number(number, tree_count) }
   }
 
   (first, last) = (from else 1, to else tree_count)
@@ -49,9 +58,9 @@ pub fn Selection.each_candidate<E>(self, edit trees: Forest, visit: fn(take Cand
   })
 }
 
-pub fn Selection.first_candidate(self, edit trees: Forest) -> Candidate {
+pub fn read_candidate(edit trees: Forest, number: Size) -> Candidate {
   var found: Candidate? = none
-  Selection { first: @first, last: @first }.each_candidate(edit trees, (take tree) => found = tree)
+  Selection { first: number, last: number }.each_candidate(edit trees, (take tree) => found = tree)
   found else panic("a root's parentheses balance")
 }
 
