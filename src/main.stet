@@ -4,13 +4,10 @@ import io
 import system
 import ./address { Address }
 import ./changes { Change }
-import ./compare/consensus
-import ./compare/selection { select }
-import ./compare/share { MinPercent }
 import ./forest/forest { Forest }
 import ./input
 import ./pages/failures { Damaged, StrayJournal, Unconfirmed }
-import ./reports
+import ./reports { ConsensusOptions, SupportOptions }
 import ./typed_name { TypedName }
 
 // Stores family trees as packed parentheses, in the folder STORE. A NODE is a tree's root, as in 3,
@@ -46,24 +43,10 @@ data AddOptions {
 
 AddOptions is cli.Cli
 
-data SupportOptions {
-  from: Int?,  // the first tree to use
-  to: Int?,    // the last tree to use
-  list: Bool,  // print the subgroup's address in each tree that has it
-}
-
-SupportOptions is cli.Cli
-
-data ConsensusOptions {
-  from: Int?,        // the first tree to use
-  to: Int?,          // the last tree to use
-  min: MinPercent?,  // keep only the subgroups that at least P percent of them have
-}
-
-ConsensusOptions is cli.Cli { min as "--min P" }
-
 data Store { folder: Path, counts_reads: Bool }
 
+// Holds the store until `work` is done. Only `print` uses this directly: its answer can be as large
+// as the store, so it's written as it's read, where `ask` would hold all of it in memory.
 fn Store.read<E>(self, work: fn(edit Forest) fails E) {
   var trees = forest.open(@folder)
   work(edit trees)
@@ -140,13 +123,8 @@ fn run(options: Options) {
     :find(typed) => store.ask((edit trees) => reports.find(edit trees, typed.name))
     :show(node) => store.ask((edit trees) => reports.show(edit trees, node))
     :ancestor(a, b) => store.ask((edit trees) => reports.ancestor(edit trees, a, b))
-    :support(names, given) => store.ask((edit trees) => {
-      selected = select(given.from, given.to, trees.tree_count())
-      reports.support(edit trees, selected, names.map(typed => Text(typed.name)), given.list)
-    })
-    :consensus(given) => store.ask((edit trees) => {
-      consensus.text(edit trees, select(given.from, given.to, trees.tree_count()), given.min)
-    })
+    :support(names, given) => store.ask((edit trees) => reports.support(edit trees, names, given))
+    :consensus(given) => store.ask((edit trees) => reports.consensus(edit trees, given))
     :distance(a, b) => store.ask((edit trees) => reports.distance(edit trees, a, b))
     :change(change) => store.change((edit trees) => change.apply(edit trees))
     :batch(file) => run_batch(store, file.path())

@@ -1,11 +1,15 @@
 // The commands that only read a forest.
+import cli
 import io
 import ./address { Address }
+import ./compare/consensus { majority_tree }
 import ./compare/distance { differences }
-import ./compare/selection { Selection, read_candidate, tree_number }
+import ./compare/selection { read_candidate, select, tree_number }
+import ./compare/share { MinPercent }
 import ./compare/support { Support, measure }
 import ./forest/forest { Forest, Usage }
 import ./shape/nodes { Node }
+import ./typed_name { TypedName }
 
 pub fn print(edit trees: Forest, subtree: Address?) {
   wanted = subtree else return io.with_stdout(write => trees.print_all(write))
@@ -48,9 +52,32 @@ fn describe(edit trees: Forest, node: Node) -> Text {
   lines + "depth: {location.depth}\nnodes: {node.size()}\n"
 }
 
-pub fn support(edit trees: Forest, selected: Selection, languages: [Text], is_list: Bool) -> Text {
-  Support { share, left_out, addresses } = measure(edit trees, selected, Set.of(languages))
-  if is_list { listed(addresses) } else { "support: {share}\nleft out: {left_out}\n" }
+pub data SupportOptions {
+  from: Int?,  // the first tree to use
+  to: Int?,    // the last tree to use
+  list: Bool,  // print the subgroup's address in each tree that has it
+}
+
+pub SupportOptions is cli.Cli
+
+pub fn support(edit trees: Forest, languages: [TypedName], options: SupportOptions) -> Text {
+  selected = select(options.from, options.to, trees.tree_count())
+  wanted = Set.of(languages.map(typed => Text(typed.name)))
+  Support { share, left_out, addresses } = measure(edit trees, selected, wanted)
+  if options.list { listed(addresses) } else { "support: {share}\nleft out: {left_out}\n" }
+}
+
+pub data ConsensusOptions {
+  from: Int?,        // the first tree to use
+  to: Int?,          // the last tree to use
+  min: MinPercent?,  // keep only the subgroups that at least P percent of them have
+}
+
+pub ConsensusOptions is cli.Cli { min as "--min P" }
+
+pub fn consensus(edit trees: Forest, options: ConsensusOptions) -> Text {
+  selected = select(options.from, options.to, trees.tree_count())
+  majority_tree(edit trees, selected, options.min)
 }
 
 pub fn distance(edit trees: Forest, a: Int, b: Int) -> Text {

@@ -10,7 +10,7 @@ import ./share { MinPercent, Share }
 import ./span { Span }
 
 // Returns a line of Newick. It reads the trees twice: to find the finalists, and to count them.
-pub fn text(edit trees: Forest, selected: Selection, min_percent: MinPercent?) -> Text {
+pub fn majority_tree(edit trees: Forest, selected: Selection, min_percent: MinPercent?) -> Text {
   first = read_candidate(edit trees, selected.first)
   var poll = Poll(first.outline(first))
   if selected.rest() is some(others) {

@@ -22,7 +22,7 @@ fn random_trees(edit rng: random.Rng) -> Model {
 
 fn consensus_of(model: Model, min_percent: MinPercent?, folder: Path = "store") -> Text {
   var trees = open_new_store(model.text(), folder)
-  text(edit trees, Selection { first: 1, last: trees.tree_count() }, min_percent)
+  majority_tree(edit trees, Selection { first: 1, last: trees.tree_count() }, min_percent)
 }
 
 // Every subgroup that enough trees have, with its percentage.
